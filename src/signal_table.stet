@@ -1,0 +1,188 @@
+// The operator's table, and the check that it has no gaps. A SignalTable only comes from that
+// check.
+import ./signals { Signal }
+
+pub type State = starting | ready | reloading | stopping
+
+// A signal for the service, and what it means there.
+pub type Delivery = send(Signal) | reload(Signal) | stop(Signal)
+
+pub fn Delivery.signal(self) -> Signal {
+  match self {
+    :send(signal) | :reload(signal) | :stop(signal) => signal
+  }
+}
+
+pub type Action =
+  | deliver(Delivery)
+  | hold   // Wait until the service is ready, and then do what the ready column says.
+  | merge  // Count it as part of the reload or the stop that's under way.
+  | drop
+
+// What one incoming signal means in each state.
+pub data Row {
+  signal: Signal,
+  starting: Action,
+  ready: Action,
+  reloading: Action,
+  stopping: Action,
+}
+
+pub fn Row.action(self, state: State) -> Action {
+  match state {
+    :starting => @starting
+    :ready => @ready
+    :reloading => @reloading
+    :stopping => @stopping
+  }
+}
+
+// A signal that stops a ready service is a stop request in every state, even where it's held.
+pub fn Row.requests_stop(self, state: State) -> Bool {
+  @ready is :deliver(:stop(_)) or @action(state) is :deliver(:stop(_))
+}
+
+pub fn is_reload_signal(rows: [Row], signal: Signal) -> Bool {
+  rows.any(row => row.ready == :deliver(:reload(signal)))
+}
+
+// A line of output that contains `text` moves the service from one state to another.
+pub data Phrase { from: State, to: State, text: Text }
+
+// A table as it was written, which may have gaps.
+pub data Draft {
+  rows: List<Row> = [],
+  phrases: List<Phrase> = [],
+  stop_wait: Duration? = none,
+  stop_limit: Duration? = none,
+}
+
+pub table CellFault | message: Str {
+  early_reload      | "a reload is only safe when ready, so hold it"
+  disguised_reload  | "that's the service's reload signal, so only `reload` may send it"
+  never_released    | "only starting and reloading can hold a signal"
+  held_for_nothing  | "the ready column would drop it, so there's nothing to hold it for"
+  nothing_to_merge  | "only a reload while reloading, or a stop while stopping, can be merged"
+  lost_stop         | "a stop request would be lost, so use `stop` or `hold`"
+}
+
+// What's wrong with a cell, given the ready column of its row.
+table misplaced(state: State, action: Action, when_ready: Action) -> CellFault? {
+  :ready                  | :deliver(:reload(_))        | _                    => none
+  _                       | :deliver(:reload(_))        | _                    => :early_reload
+  :ready or :stopping     | :hold                       | _                    => :never_released
+  _                       | :hold                       | :drop                => :held_for_nothing
+  :reloading              | :merge                      | :deliver(:reload(_)) => none
+  :stopping               | :merge                      | :deliver(:stop(_))   => none
+  _                       | :merge                      | _                    => :nothing_to_merge
+  :starting or :reloading | :drop or :deliver(:send(_)) | :deliver(:stop(_))   => :lost_stop
+  _                       | _                           | _                    => none
+}
+
+fn cell_fault(rows: [Row], row: Row, state: State) -> CellFault? {
+  action = row.action(state)
+  if action is :deliver(:send(signal) | :stop(signal)) and is_reload_signal(rows, signal) {
+    return :disguised_reload
+  }
+
+  misplaced(state, action, row.ready)
+}
+
+pub type Gap =
+  | cell(Signal, State, CellFault)
+  | no_row(Signal)
+  | no_stop
+  | no_ready_phrase(State)
+  | no_stop_wait
+  | no_stop_limit
+  | wait_not_below_limit
+
+Gap is Shown {
+  fn text(self) -> Text {
+    match self {
+      :cell(signal, state, fault) => "{signals.name(signal)} when {state}: {fault.message}"
+      :no_row(signal) => "{signals.name(signal)} needs a row"
+      :no_stop => "no signal stops the service when it's ready"
+      :no_ready_phrase(state) => "no phrase leads from {state} to ready"
+      :no_stop_wait => "a stop can be held, so stop-wait is needed"
+      :no_stop_limit => "stop-limit is needed"
+      :wait_not_below_limit => "stop-wait has to be less than stop-limit"
+    }
+  }
+}
+
+// Terminals and service managers send these unasked, so the operator has to say what they mean.
+const required_signals: List<Signal> = [:hup, :int, :term]
+
+fn Draft.row_gaps(self) -> List<Gap> {
+  var gaps = List<Gap>()
+  for row in @rows {
+    for state in State.all {
+      if cell_fault(@rows, row, state) is some(fault) { gaps.push(:cell(row.signal, state, fault)) }
+    }
+  }
+
+  for signal in required_signals {
+    if not @rows.any(row => row.signal == signal) { gaps.push(:no_row(signal)) }
+  }
+
+  if not @rows.any(row => row.requests_stop(:ready)) { gaps.push(:no_stop) }
+  gaps
+}
+
+fn Draft.leads_to_ready(self, state: State) -> Bool {
+  @phrases.any(phrase => phrase.from == state and phrase.to == :ready)
+}
+
+fn Draft.phrase_gaps(self) -> List<Gap> {
+  can_reload = @rows.any(row => row.ready is :deliver(:reload(_)))
+    or @phrases.any(phrase => phrase.to == :reloading)
+
+  var gaps = List<Gap>()
+  if not @leads_to_ready(:starting) { gaps.push(:no_ready_phrase(:starting)) }
+  if can_reload and not @leads_to_ready(:reloading) { gaps.push(:no_ready_phrase(:reloading)) }
+  gaps
+}
+
+fn Draft.limit_gaps(self) -> List<Gap> {
+  can_hold_stop = @rows.any(row => {
+    row.requests_stop(:ready) and (row.starting is :hold or row.reloading is :hold)
+  })
+
+  var gaps = List<Gap>()
+  if can_hold_stop and @stop_wait is none { gaps.push(:no_stop_wait) }
+  if @stop_limit is none { gaps.push(:no_stop_limit) }
+  if @stop_wait is some(wait) and @stop_limit is some(limit) and wait >= limit {
+    gaps.push(:wait_not_below_limit)
+  }
+
+  gaps
+}
+
+pub type SignalTable {
+  pub readonly rows: List<Row>,
+  pub readonly phrases: List<Phrase>,
+  // How long after the first stop request a held stop is delivered, ready or not.
+  pub readonly stop_wait: Duration,
+  // How long after the first stop request the service is killed.
+  pub readonly stop_limit: Duration,
+}
+
+pub data Gaps { all: List<Gap> }
+
+// Fails with every gap that the draft has.
+pub fn Draft.checked(self) -> SignalTable {
+  gaps = @row_gaps() + @phrase_gaps() + @limit_gaps()
+  if not gaps.is_empty() { fail Gaps { all: gaps } }
+
+  SignalTable {
+    rows: @rows,
+    phrases: @phrases,
+    stop_wait: @stop_wait else 0s,  // It's only left out if no stop is ever held.
+    stop_limit: @stop_limit else panic("a missing stop-limit is a gap"),
+  }
+}
+
+pub fn SignalTable.row(self, signal: Signal) -> Row? {
+  @rows.first_where(row => row.signal == signal)
+}
