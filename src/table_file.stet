@@ -1,0 +1,121 @@
+// Reads the text of a table. README.md describes the format.
+import time
+import ./signal_table { Action, Draft, Phrase, Row, SignalTable, State }
+import ./signals { Signal }
+
+// Everything that's wrong with a table, in the operator's words.
+pub data BadTable { problems: List<Text> }
+
+type BadLine { message: Text }
+
+pub fn parse(text: Str) -> SignalTable {
+  var draft = Draft {}, problems = List<Text>()
+  for index, line in text.lines() {
+    read_line(edit draft, line.trim()) catch e { problems.push("line {index + 1}: {e.message}") }
+  }
+
+  // A line that couldn't be read leaves gaps, and reporting those too would only mislead.
+  if not problems.is_empty() { fail BadTable { problems } }
+
+  draft.checked() catch gaps { fail BadTable { problems: gaps.all.map(gap => "{gap}") } }
+}
+
+fn read_line(edit draft: Draft, line: Str) {
+  first_word = line.words().first() else return
+  if first_word.starts_with("#") { return }
+
+  if first_word == "stop-wait" {
+    read_limit(edit draft.stop_wait, line)
+  } else if first_word == "stop-limit" {
+    read_limit(edit draft.stop_limit, line)
+  } else if line.has('"') {
+    read_phrase(edit draft.phrases, line)
+  } else if line.has('|') {
+    read_row(edit draft.rows, line)
+  } else {
+    fail BadLine { message: "expected a row, a phrase in quotes, stop-wait or stop-limit" }
+  }
+}
+
+fn read_limit(edit limit: Duration?, line: Str) {
+  name = line.words().first() else panic("the line begins with the limit's name")
+  if limit is not none { fail BadLine { message: "{name} is set twice" } }
+
+  if time.parse_duration(line.trim_prefix(name).trim()) is some(length) and length > 0s {
+    limit = length
+  } else {
+    fail BadLine { message: "{name} needs a length of time above zero, such as 500ms or 30s" }
+  }
+}
+
+// The phrase runs from the first quote to the last, so it needs no escapes.
+fn read_phrase(edit phrases: List<Phrase>, line: Str) {
+  malformed = BadLine { message: `a phrase is written as: starting -> ready "some text"` }
+  (states, some(quoted)) = line.cut('"') else fail malformed
+  (from, some(to)) = states.cut_text("->") else fail malformed
+  text = quoted.strip_suffix("\"") else fail malformed
+  phrase = Phrase { from: parse_state(from.trim()), to: parse_state(to.trim()), text }
+
+  if text.is_empty() {
+    fail BadLine { message: "an empty phrase would match every line" }
+  }
+
+  if phrase.from == phrase.to { fail BadLine { message: "a phrase has to change the state" } }
+  if phrase.from is :stopping { fail BadLine { message: "no state comes after stopping" } }
+  if phrases.any(other => other.from == phrase.from and other.text == text) {
+    fail BadLine { message: "that phrase already leads out of {phrase.from}" }
+  }
+
+  phrases.push(phrase)
+}
+
+fn read_row(edit rows: List<Row>, line: Str) {
+  cells = line.split('|').map(cell => cell.trim())
+  signal = parse_signal(cells[0])
+  name = signals.name(signal)
+  if not signals.is_observed(signal) { fail BadLine { message: "{name} can't be translated" } }
+  if rows.any(row => row.signal == signal) { fail BadLine { message: "{name} has two rows" } }
+
+  actions = cells[1..]
+  if actions.size > State.all.size {
+    fail BadLine { message: "{name} has more than four actions" }
+  }
+
+  missing = State.all.filter(state => (actions.get(Int(state)) else "").is_empty())
+  if not missing.is_empty() {
+    fail BadLine {
+      message: "{name} has no action for {missing.map(state => state.name).join(", ")}",
+    }
+  }
+
+  rows.push(Row {
+    signal,
+    starting: parse_action(actions[0]),
+    ready: parse_action(actions[1]),
+    reloading: parse_action(actions[2]),
+    stopping: parse_action(actions[3]),
+  })
+}
+
+fn parse_action(cell: Str) -> Action {
+  match cell.words().list() {
+    ["send", word] => :deliver(:send(parse_signal(word)))
+    ["reload", word] => :deliver(:reload(parse_signal(word)))
+    ["stop", word] => :deliver(:stop(parse_signal(word)))
+    ["hold"] => :hold
+    ["merge"] => :merge
+    ["drop"] => :drop
+    else => fail BadLine {
+      message: "'{cell}' isn't send SIGNAL, reload SIGNAL, stop SIGNAL, hold, merge or drop",
+    }
+  }
+}
+
+fn parse_signal(word: Str) -> Signal {
+  signals.parse(word) else fail BadLine { message: "'{word}' isn't a signal" }
+}
+
+fn parse_state(word: Str) -> State {
+  State.from_name(word)
+    else fail BadLine { message: "'{word}' isn't starting, ready, reloading or stopping" }
+}

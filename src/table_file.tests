@@ -1,0 +1,81 @@
+const example: Str = embed "../example/old-service.table"
+
+fn problems_in(text: Str) -> List<Text> {
+  _ = parse(text) catch e { return e.problems }
+  []
+}
+
+// Returns the problem with a line that's added after the example's last.
+fn problem_with(line: Str) -> Text {
+  problems_in("{example}{line}").join("; ").trim_prefix("line 13: ")
+}
+
+test "the example is read as it's written" {
+  parsed = parse(example)
+  expect parsed.rows.map(row => row.signal) == [:hup, :term, :int, :usr1]
+  expect parsed.row(:int) == Row {
+    signal: :int,
+    starting: :deliver(:stop(:kill)),
+    ready: :deliver(:stop(:winch)),
+    reloading: :deliver(:stop(:winch)),
+    stopping: :deliver(:stop(:kill)),
+  }
+
+  expect parsed.phrases[1] == Phrase { from: :reloading, to: :ready, text: "configuration loaded" }
+  expect parsed.stop_wait == 5s and parsed.stop_limit == 10s
+}
+
+test "tabs and CR LF are only spacing" {
+  parsed = parse(example.replace("stop-limit ", "stop-limit\t").replace("\n", "\r\n"))
+  expect parsed.stop_limit == 10s and parsed.phrases == parse(example).phrases
+}
+
+test "a phrase keeps whatever is between its outer quotes" {
+  parsed = parse(example + `ready->reloading " # a | "b" -> c "`)
+  expect parsed.phrases[3].text == ` # a | "b" -> c `
+}
+
+test "mistakes in a row" {
+  expect problem_with("USR2 | drop | | drop") == "USR2 has no action for ready, stopping"
+  expect problem_with("USR2 | drop | drop | drop | drop | drop")
+    == "USR2 has more than four actions"
+  expect problem_with("sighup | drop | drop | drop | drop") == "HUP has two rows"
+  expect problem_with("KILL | drop | drop | drop | drop") == "KILL can't be translated"
+  expect problem_with("USR3 | drop | drop | drop | drop") == "'USR3' isn't a signal"
+  expect problem_with("USR2 | drop | send 9 | drop | drop") == "'9' isn't a signal"
+  expect problem_with("USR2 | drop | stop | drop | drop").starts_with("'stop' isn't send SIGNAL")
+}
+
+test "mistakes in a phrase" {
+  expect problem_with(`ready -> stopping ""`) == "an empty phrase would match every line"
+  expect problem_with(`ready -> ready "x"`) == "a phrase has to change the state"
+  expect problem_with(`stopping -> ready "x"`) == "no state comes after stopping"
+  expect problem_with(`ready -> gone "x"`) == "'gone' isn't starting, ready, reloading or stopping"
+  expect problem_with(`ready -> reloading "shutting down"`)
+    == "that phrase already leads out of ready"
+  expect problem_with(each(`ready "x"`, `ready -> stopping "x`, `ready -> stopping "`))
+    .starts_with("a phrase is written as")
+}
+
+test "mistakes in a limit" {
+  expect problem_with("stop-limit 1m") == "stop-limit is set twice"
+  expect problems_in(example.replace("10s", each("", "10", "0s", "-1s", "soon")))
+    == ["line 12: stop-limit needs a length of time above zero, such as 500ms or 30s"]
+}
+
+test "every bad line is reported, and gaps only once there are none" {
+  expect problems_in("what\n\nHUP | drop") == [
+    "line 1: expected a row, a phrase in quotes, stop-wait or stop-limit",
+    "line 3: HUP has no action for ready, reloading, stopping",
+  ]
+  expect problems_in(example.replace("\nINT", "\n#INT")) == ["INT needs a row"]
+}
+
+test "a damaged table is read or refused with a reason" (position: u16, inserted: Text, cut: u8) {
+  at = Int(position) % example.size
+  damaged = "{example[..at]}{inserted}{example[min(at + Int(cut), example.size)..]}"
+  _ = parse(damaged) catch e {
+    expect not e.problems.is_empty()
+    return
+  }
+}
