@@ -39,6 +39,8 @@ pub type Ledger {
       == if 1 <= number <= @held.size + @settled.size { 1 } else { 0 }
   }
 
+pub fn Ledger.new() -> Ledger { Ledger {} }
+
 pub fn Ledger.size(self) -> Int { @held.size + @settled.size }
 
 // Adds a signal whose outcome is known at once.

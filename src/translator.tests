@@ -1,0 +1,151 @@
+import ./table_file
+
+const example: Str = embed "../example/old-service.table"
+
+// The positions of the example's phrases.
+const accepting: Size = 0
+const loaded: Size = 1
+const shutting_down: Size = 2
+
+type FakeService { got: List<Signal> = [], kills: Int = 0, refuses: Bool = false }
+
+FakeService is Service {
+  fn signal(edit self, kind: Signal) -> Bool {
+    if not @refuses { @got.push(kind) }
+    not @refuses
+  }
+
+  fn kill(edit self) { @kills += 1 }
+}
+
+with Service = FakeService {}
+
+fn starting() -> Translator { Translator.new(table_file.parse(example)) }
+
+fn Translator.gets(edit self, incoming: [Signal], now: Duration) {
+  for signal in incoming {
+    @receive(signal, now)
+    @advance(now)
+  }
+}
+
+fn Translator.prints(edit self, phrase: Size, now: Duration) {
+  @hear([phrase])
+  @advance(now)
+}
+
+fn Translator.outcomes(self) -> List<Outcome> { @ledger.entries().map(entry => entry.outcome) }
+
+test "a held reload is delivered once, however many were merged into it" {
+  var translator = starting()
+  translator.gets([:hup, :hup, :hup], 1s)
+  expect Service.got == []
+
+  translator.prints(accepting, 2s)
+  expect Service.got == [:hup] and translator.state == :reloading
+
+  translator.prints(loaded, 3s)
+  expect Service.got == [:hup] and translator.state == :ready
+  expect translator.outcomes() == [:delivered(:hup, 2s), :merged(:held(1)), :merged(:held(1))]
+}
+
+test "a reload that comes during a reload gets a turn of its own" {
+  var translator = starting()
+  translator.prints(accepting, 1s)
+  translator.gets([:hup, :hup, :hup], 2s)
+  translator.prints(loaded, 3s)
+  expect translator.outcomes() == [:delivered(:hup, 2s), :delivered(:hup, 3s), :merged(:held(2))]
+}
+
+test "held signals leave in order, and those behind a reload wait for it" {
+  var translator = starting()
+  translator.gets([:hup, :usr1], 1s)
+  translator.prints(accepting, 2s)
+  translator.prints(loaded, 3s)
+  expect translator.outcomes() == [:delivered(:hup, 2s), :delivered(:usr2, 3s)]
+}
+
+test "a stop request cancels held reloads and later ones, even while it's held itself" {
+  var translator = starting()
+  translator.gets([:hup, :term, :hup, :term], 1s)
+  translator.prints(accepting, 2s)
+  expect Service.got == [:winch] and translator.state == :stopping
+  expect translator.outcomes() == [
+    :dropped(:canceled_by_stop),
+    :delivered(:winch, 2s),
+    :dropped(:canceled_by_stop),
+    :merged(:held(2)),
+  ]
+}
+
+test "a stop that comes at the same moment as the ready phrase still cancels the reload" {
+  var translator = starting()
+  translator.gets([:hup], 1s)
+  translator.hear([accepting])
+  translator.gets([:term], 2s)
+  expect Service.got == [:winch]
+}
+
+test "a stop is delivered at stop-wait and enforced at stop-limit, both from the first request" {
+  var translator = starting()
+  translator.gets([:term], 1s)
+  translator.gets([:term], 6s - 1us)
+  expect Service.got == [] and translator.next_deadline() == 6s
+
+  translator.advance(6s)
+  expect Service.got == [:winch] and translator.next_deadline() == 11s
+
+  translator.gets([:term], 11s - 1us)
+  expect Service.kills == 0
+
+  translator.advance(11s)
+  translator.advance(12s)
+  expect Service.kills == 1 and translator.next_deadline() is none
+}
+
+test "a stop that isn't held overtakes one that is" {
+  var translator = starting()
+  translator.gets([:term, :int], 1s)
+  expect translator.outcomes() == [:merged(:stop_under_way), :delivered(:kill, 1s)]
+}
+
+test "a service that stops by itself has no limit until a stop is requested" {
+  var translator = starting()
+  translator.gets([:hup], 1s)
+  translator.hear([accepting])
+  translator.prints(shutting_down, 2s)
+  expect translator.next_deadline() is none
+
+  translator.gets([:term], 60s)
+  expect translator.next_deadline() == 70s
+  expect translator.outcomes() == [:dropped(:service_stopping), :merged(:stop_under_way)]
+}
+
+test "a line changes the state once, and only from the state that its phrase names" {
+  var translator = starting()
+  translator.prints(loaded, 1s)
+  expect translator.state == :starting
+
+  translator.hear([accepting, loaded, shutting_down])
+  expect translator.state == :ready
+}
+
+test "a signal that couldn't be sent is dropped, and a stop keeps its limit" {
+  var translator = starting()
+  translator.prints(accepting, 1s)
+  Service.refuses = true
+  translator.gets([:hup, :term], 2s)
+  expect translator.outcomes() == [:dropped(:not_sent), :dropped(:not_sent)]
+  expect translator.state == :ready and translator.next_deadline() == 12s
+}
+
+test "nothing is held or sent once the service has ended" {
+  var translator = starting()
+  translator.gets([:hup, :quit], 1s)
+  translator.end()
+  translator.gets([:int], 2s)
+  translator.advance(1h)
+  expect translator.outcomes()
+    == [:dropped(:service_ended), :dropped(:unlisted), :dropped(:service_ended)]
+  expect Service.got == [] and Service.kills == 0
+}
