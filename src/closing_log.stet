@@ -1,0 +1,79 @@
+// Words the log that accounts for a run.
+import ./ledger { Entry, Outcome }
+import ./signals { Signal }
+
+// How the service's process ended.
+pub type Ending =
+  | exited(code: Int)
+  | signaled(number: Int)
+  | not_started(reason: Text, is_missing: Bool)
+  | unconfirmed  // It was killed, but hadn't gone when the wrapper had to leave.
+
+// Returns the code that a shell would have reported for the service.
+pub fn Ending.exit_code(self) -> u8 {
+  match self {
+    :exited(code) => u8(code)
+    :signaled(number) => u8(128 + number)
+    :not_started(_, is_missing) => if is_missing { 127 } else { 126 }
+    :unconfirmed => Signal.kill.exit_code()
+  }
+}
+
+pub data Report {
+  began: Moment,
+  entries: List<Entry>,
+  ending: Ending,
+  reached_stop_limit: Bool = false,
+  lost_output: Bool = false,
+}
+
+// Each line begins with the wrapper's name, since it may share a stream with the service's lines.
+pub fn Report.text(self) -> Text {
+  var text = "sigtrans: closing log of the run that began at {@began}\n"
+  for entry in @entries { text.add("sigtrans: {describe_entry(entry)}\n") }
+  text.add("sigtrans: {describe_totals(@entries)}\n")
+  if @reached_stop_limit { text.add("sigtrans: the stop limit ran out\n") }
+  if @lost_output {
+    text.add("sigtrans: some of the service's output couldn't be passed on\n")
+  }
+
+  text.add("sigtrans: the service {describe_ending(@ending)}\n")
+  text
+}
+
+fn describe_entry(entry: Entry) -> Text {
+  arrival = entry.arrival
+  "#{entry.number} {signals.name(arrival.signal)} at {seconds(arrival.at)} while {arrival.state}: "
+    + describe_outcome(entry.outcome)
+}
+
+fn describe_outcome(outcome: Outcome) -> Text {
+  match outcome {
+    :delivered(signal, at) => "delivered as {signals.name(signal)} at {seconds(at)}"
+    :merged(:held(number)) => "merged into #{number}"
+    :merged(:reload_under_way) => "merged into the reload under way"
+    :merged(:stop_under_way) => "merged into the stop under way"
+    :dropped(reason) => "dropped because {reason.message}"
+  }
+}
+
+fn describe_totals(entries: [Entry]) -> Text {
+  delivered = entries.count(entry => entry.outcome is :delivered(_, _))
+  merged = entries.count(entry => entry.outcome is :merged(_))
+  dropped = entries.count(entry => entry.outcome is :dropped(_))
+  "{entries.size} received: {delivered} delivered, {merged} merged, {dropped} dropped"
+}
+
+fn describe_ending(ending: Ending) -> Text {
+  match ending {
+    :exited(code) => "exited with code {code}"
+    :signaled(number) => match Signal.of_number(number) {
+      some(signal) => "was ended by {signals.name(signal)}"
+      none => "was ended by signal {number}"
+    }
+    :not_started(reason, _) => "couldn't be started: {reason}"
+    :unconfirmed => "was sent KILL, but wasn't seen to end"
+  }
+}
+
+fn seconds(time: Duration) -> Text { "{time.float_seconds().to_fixed(3)}s" }
