@@ -1,0 +1,77 @@
+// The service as a real process: starting it, signaling it and seeing it end.
+import exec
+import net
+import system
+import unix { ProcessControl, Terminal }
+import ./closing_log { Ending }
+import ./signals { Signal }
+import ./translator { Service }
+
+pub data CannotStart { ending: Ending }
+
+// Dropping a Process kills the service.
+pub type Process {
+  child: exec.Child,
+  pub readonly output: net.ConnId,
+  pub readonly error: net.ConnId,
+}
+
+pub fn start(program: Setting, arguments: [Text]) -> Process {
+  options = exec.Start {
+    // A background group that read from the terminal would be suspended.
+    input: if Terminal.is_terminal(:input) { :discard } else { :inherit },
+    output: :pipe,
+    error: :pipe,
+    passes_inherited_fds: true,
+    // In a group of its own, the service doesn't get a terminal's signals behind the table's back.
+    // As a tree, it leaves no process behind, even if the wrapper is killed.
+    group: :tree(0s),
+  }
+
+  child = match exec.start(exec.any_program(program, arguments), options) {
+    :started(started) => started
+    :not_runnable => fail CannotStart { ending: :not_started("it isn't a program", false) }
+    :failed(cause) => fail CannotStart { ending: :not_started("{cause}", cause is :missing) }
+  }
+
+  output = Exec.stream(child, :output) else panic("the output is a pipe")
+  error = Exec.stream(child, :error) else panic("the error stream is a pipe")
+  Process { child, output, error }
+}
+
+// Waits until the service has ended or the task is canceled, and leaves the status for `ending`.
+pub fn Process.wait(self) { _ = Exec.wait_without_reaping(@child) }
+
+// Returns none if the service is still running. Don't call it again once it has returned an ending.
+pub fn Process.ending(self) -> Ending? {
+  if not Exec.has_ended(@child) { return none }
+
+  match exec.wait_for_end(@child) {
+    :exited(code) => :exited(code)
+    :killed(number) => :signaled(number)
+    :timed_out => none
+    :gone => panic("the service's status is only collected once")
+  }
+}
+
+// The way that the translator reaches a service. `child` is none for one that didn't start.
+pub type Target { child: exec.ChildId? }
+
+pub fn Process.target(self) -> Target { Target { child: @child.id() } }
+
+pub fn no_target() -> Target { Target { child: none } }
+
+pub Target is Service {
+  // This doesn't use Exec.signal, which reaches a tree through the process that tracks it. That
+  // turns a real-time signal into another one (RTMIN+3 arrives as TRAP).
+  fn signal(self, kind: Signal) -> Bool {
+    child = @child else return false
+    pid = Exec.pid(child)
+    pid > 1 and not Exec.has_ended(child) and ProcessControl.signal(pid, kind) is :done
+  }
+
+  // If this fails, the service isn't seen to end, and the closing log says so.
+  fn kill(self) {
+    if @child is some(child) { _ = Exec.signal(child, :kill, true) }
+  }
+}

@@ -1,0 +1,36 @@
+import exec { FakeChildren, FakeExec, FakeStreams, Script, Scripts }
+import unix { Children, FakeProcess }
+
+with Exec, Scripts = FakeExec.new(),
+  Children = FakeChildren.new(),
+  Net = FakeStreams.new(),
+  ProcessControl = FakeProcess.new()
+
+test "a service that can't start ends as it would in a shell" {
+  expect start("absent", []) fails CannotStart { ending: :not_started(_, true) }
+
+  Exec.register("notes.txt", Script { runnable: false })
+  expect start("notes.txt", []) fails CannotStart { ending: :not_started(_, false) }
+}
+
+test "a signal only counts as sent while the service is running" {
+  Exec.register("service", Script { steps: [:sleep(1m)], code: 3, ignores_signals: true })
+  process = start("service", ["--port", "80"])
+  expect Exec.calls == [["service", "--port", "80"]]
+
+  with Service = process.target() {
+    expect Service.signal(:rt3) and process.ending() is none
+    process.wait()
+    expect not Service.signal(:hup)
+  }
+
+  expect process.ending() == :exited(3)
+}
+
+test "a kill ends a service that ignores signals" {
+  Exec.register("service", Script { steps: [:sleep(1h)], ignores_signals: true })
+  process = start("service", [])
+  with Service = process.target() { Service.kill() }
+  process.wait()
+  expect process.ending() == :signaled(9)
+}
