@@ -1,19 +1,31 @@
 // sigtrans check TABLE
+// sigtrans run --table TABLE PROGRAM [ARGUMENT...]
 //
 // Stands in front of a service, and translates the signals that it's sent according to its state.
 import cli
 import io
 import system
+import tasks
+import ./inbox
+import ./outlet { Outlet }
 import ./signal_table { SignalTable }
+import ./supervisor { Finished }
 import ./table_file { BadTable }
 
 // Translates, holds, merges or drops a service's signals according to its state.
 type Sigtrans =
-  | check(file: cli.File)  // check a table for gaps
+  | check(file: cli.File)                                // check a table for gaps
+  | run(program: cli.Setting, arguments: cli.Rest, Run)  // run a service behind a table
+
+data Run {
+  rules: cli.File,  // what each signal means in each state
+}
 
 Sigtrans is cli.Cli
+Run is cli.Cli { rules as "-t --table TABLE" }
 
 const bad_setup_code: u8 = 2
+const lost_log_code: u8 = 125
 
 // Reports all that's wrong with the table, and returns none, unless it's complete.
 fn load_table(file: cli.File) -> SignalTable? {
@@ -37,9 +49,28 @@ fn check(file: cli.File) -> u8 {
   0
 }
 
+// Returns whether all of the log was written.
+fn write_log(text: Str, error: Outlet) -> Bool {
+  // The line break ends any line that the service left unfinished.
+  error.write("\n{text}")
+}
+
+fn run(program: Setting, arguments: [Text], options: Run) -> u8 {
+  rules = load_table(options.rules) else return bad_setup_code
+  outlets = outlet.open()
+
+  inbox.open((edit signals) => {
+    Finished { report, time_for_log } =
+      supervisor.run(rules, program, arguments, outlets, edit signals)
+    is_logged = tasks.limit_waits(time_for_log, () => write_log(report.text(), outlets.error))
+    if is_logged { report.ending.exit_code() } else { lost_log_code }
+  })
+}
+
 fn main() -> u8 {
   command = cli.read<Sigtrans>("sigtrans") catch e { return cli.report(e) }
   match command {
     :check(file) => check(file)
+    :run(program, arguments, options) => run(program.setting(), arguments.texts(), options)
   }
 }

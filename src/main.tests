@@ -1,7 +1,12 @@
 // These tests run the real main on a simulated machine. The scripts in test/ use real processes.
-import server/scenarios { CommandResult, run_command }
+import exec { Script, ScriptStep }
+import tasks
+import unix { SignalKind }
+import server/scenarios { CommandResult, HostProcess, run_command, start_command }
 
 const example: Str = embed "../example/old-service.table"
+
+with scenarios
 
 fn with_tables(scene: fn()) {
   gappy = example.replace("\nINT", "\n#INT").replace("reloading ->", "#")
@@ -13,7 +18,7 @@ fn with_tables(scene: fn()) {
   )
 }
 
-test "check passes a complete table, and lists the gaps in another" with scenarios {
+test "check passes a complete table, and lists the gaps in another" {
   with_tables(() => {
     expect run_command("check good") == CommandResult { stdout: "good: no gaps\n" }
     expect run_command("check gappy") == CommandResult {
@@ -24,5 +29,88 @@ test "check passes a complete table, and lists the gaps in another" with scenari
 
     expect run_command("check absent")
       == CommandResult { exit_code: 2, stderr: "sigtrans: \"absent\": no such file or folder\n" }
+  })
+}
+
+// The service is ready after 3 s, says that it has reloaded after 6 s, and exits after a minute.
+fn start_service(ready_after: Duration = 3s) -> HostProcess {
+  steps: List<ScriptStep> = [
+    :sleep(ready_after),
+    :stdout("accepting connections\n"),
+    :sleep(3s),
+    :stderr("configuration loaded\n"),
+    :sleep(1m),
+  ]
+  Exec.register("service", Script { steps, code: 7, ignores_signals: true })
+  wrapper = start_command("run --table good service --port 80")
+  _ = tasks.sleep(1s)
+  wrapper
+}
+
+fn send(wrapper: HostProcess, incoming: [SignalKind]) {
+  for signal in incoming {
+    wrapper.signal(signal)
+    _ = tasks.sleep(100ms)
+  }
+}
+
+// Returns the closing log's lines after its heading, without their times.
+fn account(log: Str) -> List<Text> {
+  log.lines().filter_map(line => line.strip_prefix("sigtrans: "))[1..].map(line => {
+    line.words().filter(word => word != "at" and not word.has('.')).join(" ")
+  })
+}
+
+test "reloads during startup become one, and the service's output and code pass through" {
+  with_tables(() => {
+    wrapper = start_service()
+    send(wrapper, [:hup, :hup, :quit, :hup])
+    expect wrapper.wait_for_exit(2m) == 7
+    expect Exec.calls == [["service", "--port", "80"]] and Exec.signals == [:hup]
+    expect wrapper.stdout() == "accepting connections\n"
+    expect wrapper.stderr().starts_with("configuration loaded\n")
+    expect account(wrapper.stderr()) == [
+      "#1 HUP while starting: delivered as HUP",
+      "#2 HUP while starting: merged into #1",
+      "#3 QUIT while starting: dropped because it isn't in the table",
+      "#4 HUP while starting: merged into #1",
+      "4 received: 1 delivered, 2 merged, 1 dropped",
+      "the service exited with code 7",
+    ]
+  })
+}
+
+test "a service that never gets ready is told to stop, and then killed" {
+  with_tables(() => {
+    wrapper = start_service(ready_after: 1h)
+    send(wrapper, [:hup, :term])
+    expect wrapper.wait_for_exit(4.5s) is none and Exec.signals == []
+    expect wrapper.wait_for_exit(5s) is none and Exec.signals == [:winch]
+    expect wrapper.wait_for_exit(1s) == 137
+    expect account(wrapper.stderr()) == [
+      "#1 HUP while starting: dropped because a stop request canceled it",
+      "#2 TERM while starting: delivered as WINCH",
+      "2 received: 1 delivered, 0 merged, 1 dropped",
+      "the stop limit ran out",
+      "the service was ended by KILL",
+    ]
+  })
+}
+
+test "a table with a gap starts nothing" {
+  with_tables(() => {
+    expect run_command("run --table gappy service").exit_code == 2 and Exec.calls == []
+  })
+}
+
+test "a missing service still gets a closing log" {
+  with_tables(() => {
+    Exec.only_scripts = true
+    result = run_command("run --table good absent")
+    expect result.exit_code == 127
+    expect account(result.stderr) == [
+      "0 received: 0 delivered, 0 merged, 0 dropped",
+      "the service couldn't be started: no such file or folder",
+    ]
   })
 }

@@ -1,0 +1,34 @@
+// The wrapper's own standard output and standard error.
+import exec
+import io
+import net
+import unix { Stderr }
+
+// A write to a `stream` holds up only its own task, however slow the reader is. The others are for
+// when the system won't give the wrapper a descriptor of its own.
+pub type Outlet = stream(net.ConnId) | plain_output | plain_error
+
+pub data Outlets { output: Outlet, error: Outlet }
+
+pub fn open() -> Outlets {
+  Outlets {
+    output: open_one(:output) else :plain_output,
+    error: open_one(:error) else :plain_error,
+  }
+}
+
+fn open_one(which: exec.Stream) -> Outlet? {
+  if Exec.standard_stream(which) is :ok(stream) { :stream(stream) } else { none }
+}
+
+// Returns whether all of the bytes were written.
+pub fn Outlet.write(self, bytes: [u8]) -> Bool {
+  match self {
+    :stream(stream) => Net.write(stream, bytes) is :sent
+    :plain_error => Stderr.write(bytes) is :done
+    :plain_output => {
+      io.write_stdout(bytes) catch _ { return false }
+      true
+    }
+  }
+}
