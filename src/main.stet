@@ -1,5 +1,5 @@
 // sigtrans check TABLE
-// sigtrans run --table TABLE PROGRAM [ARGUMENT...]
+// sigtrans run --table TABLE [--log FILE] PROGRAM [ARGUMENT...]
 //
 // Stands in front of a service, and translates the signals that it's sent according to its state.
 import cli
@@ -19,10 +19,11 @@ type Sigtrans =
 
 data Run {
   rules: cli.File,  // what each signal means in each state
+  log: cli.File?,   // add the closing log to this file, and not to standard error
 }
 
 Sigtrans is cli.Cli
-Run is cli.Cli { rules as "-t --table TABLE" }
+Run is cli.Cli { rules as "-t --table TABLE", log as "-l --log FILE" }
 
 const bad_setup_code: u8 = 2
 const lost_log_code: u8 = 125
@@ -49,20 +50,47 @@ fn check(file: cli.File) -> u8 {
   0
 }
 
-// Returns whether all of the log was written.
-fn write_log(text: Str, error: Outlet) -> Bool {
+// Finds out now whether the log can be written, and not when the service has already run.
+fn can_log_to(file: cli.File, rules: cli.File) -> Bool {
+  {
+    if io.is_same_file(file.path(), rules.path()) {
+      Log.line("sigtrans: the log can't be the table's file")
+      return false
+    }
+
+    io.append_lines(file.path(), "", wait: 5s)
+    true
+  } catch e {
+    Log.line("sigtrans: {e}")
+    false
+  }
+}
+
+// Returns whether all of the log was written where it was meant to go.
+fn write_log(text: Str, file: cli.File?, error: Outlet) -> Bool {
   // The line break ends any line that the service left unfinished.
-  error.write("\n{text}")
+  named = file else return error.write("\n{text}")
+
+  io.append_lines(named.path(), text) catch e {
+    // The file may have used up the time, and the log is still worth saving.
+    _ = tasks.uncanceled(1s, () => error.write("\nsigtrans: {e}\n{text}"))
+    return false
+  }
+
+  true
 }
 
 fn run(program: Setting, arguments: [Text], options: Run) -> u8 {
   rules = load_table(options.rules) else return bad_setup_code
+  if options.log is some(file) and not can_log_to(file, options.rules) { return bad_setup_code }
+
   outlets = outlet.open()
 
   inbox.open((edit signals) => {
     Finished { report, time_for_log } =
       supervisor.run(rules, program, arguments, outlets, edit signals)
-    is_logged = tasks.limit_waits(time_for_log, () => write_log(report.text(), outlets.error))
+    is_logged =
+      tasks.limit_waits(time_for_log, () => write_log(report.text(), options.log, outlets.error))
     if is_logged { report.ending.exit_code() } else { lost_log_code }
   })
 }

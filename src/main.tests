@@ -2,7 +2,9 @@
 import exec { Script, ScriptStep }
 import tasks
 import unix { SignalKind }
-import server/scenarios { CommandResult, HostProcess, run_command, start_command }
+import server/scenarios {
+  CommandResult, HostProcess, main_host, read_file, run_command, start_command,
+}
 
 const example: Str = embed "../example/old-service.table"
 
@@ -33,7 +35,7 @@ test "check passes a complete table, and lists the gaps in another" {
 }
 
 // The service is ready after 3 s, says that it has reloaded after 6 s, and exits after a minute.
-fn start_service(ready_after: Duration = 3s) -> HostProcess {
+fn start_service(ready_after: Duration = 3s, options: Str = "") -> HostProcess {
   steps: List<ScriptStep> = [
     :sleep(ready_after),
     :stdout("accepting connections\n"),
@@ -42,7 +44,7 @@ fn start_service(ready_after: Duration = 3s) -> HostProcess {
     :sleep(1m),
   ]
   Exec.register("service", Script { steps, code: 7, ignores_signals: true })
-  wrapper = start_command("run --table good service --port 80")
+  wrapper = start_command("run --table good {options} service --port 80")
   _ = tasks.sleep(1s)
   wrapper
 }
@@ -112,5 +114,34 @@ test "a missing service still gets a closing log" {
       "0 received: 0 delivered, 0 merged, 0 dropped",
       "the service couldn't be started: no such file or folder",
     ]
+  })
+}
+
+test "each run adds its log to the file, and leaves standard error to the service" {
+  with_tables(() => {
+    for _ in 0..2 {
+      wrapper = start_service(options: "--log account")
+      send(wrapper, [:quit])
+      expect wrapper.wait_for_exit(2m) == 7 and wrapper.stderr() == "configuration loaded\n"
+    }
+
+    expect (read_file("account") else "").count("#1 QUIT") == 2
+  })
+}
+
+test "a log that can't be used is refused before the service starts" {
+  with_tables(() => {
+    expect run_command("run --table good --log {each("good", "absent/account")} service").exit_code
+      == 2
+    expect Exec.calls == [] and read_file("good") == example
+  })
+}
+
+test "a log that can't be saved in the end goes to standard error" {
+  with_tables(() => {
+    wrapper = start_service(options: "--log account")
+    send(wrapper, [:quit])
+    main_host().edit_disk(disk => { disk.free_bytes = 0 })
+    expect wrapper.wait_for_exit(2m) == 125 and wrapper.stderr().contains("#1 QUIT")
   })
 }
