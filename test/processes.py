@@ -1,0 +1,221 @@
+#!/usr/bin/env python3
+"""Tests the built program, $PROGRAM, against what only a real system does: stalled readers,
+terminals, floods and stray processes. It starts in an empty folder."""
+import contextlib
+import os
+import pty
+import re
+import signal
+import socket
+import subprocess
+import sys
+import time
+
+STOP_LIMIT = 2
+SLACK = 3  # for a busy machine
+GRACE = 2
+
+TABLE = f"""
+HUP     | hold          | reload USR1   | hold          | drop
+TERM    | hold          | stop RTMIN+3  | hold          | merge
+INT     | stop RTMIN+3  | stop RTMIN+3  | stop RTMIN+3  | merge
+RTMIN+5 | drop          | send RTMAX    | send RTMAX    | drop
+starting  -> ready "is ready"
+reloading -> ready "is ready"
+stop-wait 1s
+stop-limit {STOP_LIMIT}s
+"""
+
+# Writes the number of each signal that it gets to the file `got`, and then runs a test's code.
+SERVICE = """
+import os, signal, subprocess, sys, time
+everything = signal.valid_signals()
+signal.pthread_sigmask(signal.SIG_BLOCK, everything)
+got = open("got", "w", buffering=1)
+
+def serve(obeys=True):
+    print("service is ready", flush=True)
+    while True:
+        number = signal.sigwaitinfo(everything).si_signo
+        print(number, file=got)
+        if number == signal.SIGUSR1: print("service is ready", flush=True)
+        if number == signal.SIGRTMIN + 3 and obeys: sys.exit(0)
+
+with open("pid.new", "w") as file: print(os.getpid(), file=file)
+os.rename("pid.new", "pid")
+"""
+
+STOP = signal.SIGRTMIN + 3
+
+
+def read(name):
+    with contextlib.suppress(FileNotFoundError), open(name, errors="replace") as file:
+        return file.read()
+    return ""
+
+
+def wait_until(is_true):
+    deadline = time.monotonic() + 20
+    while not is_true():
+        assert time.monotonic() < deadline, "waited for too long"
+        time.sleep(0.01)
+
+
+def is_running(pid):
+    with contextlib.suppress(ProcessLookupError):
+        return re.search(r"State:\s+[^Z\s]", read(f"/proc/{pid}/status")) is not None
+    return False
+
+
+def got():
+    return [int(line) for line in read("got").split()]
+
+
+@contextlib.contextmanager
+def wrapper(code, log=("--log", "log"), **options):
+    with open("table", "w") as table:
+        table.write(TABLE)
+    command = [os.environ["PROGRAM"], "run", "--table", "table", *log, sys.executable, "-c", SERVICE + code]
+    with open("out", "w") as out:
+        process = subprocess.Popen(command, **{"stdin": subprocess.DEVNULL, "stdout": out, **options})
+    try:
+        wait_until(lambda: read("pid"))
+        yield process
+    finally:
+        process.kill()
+        process.wait()
+
+
+def wait_until_ready():
+    # The wrapper hears a line before it passes that line on.
+    wait_until(lambda: "is ready" in read("out"))
+
+
+def expect_kill_at_limit(process, exit_code, leaves_after):
+    service = int(read("pid"))
+    began = time.monotonic()
+    process.terminate()
+    wait_until(lambda: not is_running(service))
+    assert STOP_LIMIT <= time.monotonic() - began < STOP_LIMIT + SLACK
+    assert process.wait(leaves_after + SLACK) == exit_code
+
+
+def test_real_time_signals_arrive_as_themselves():
+    with wrapper("serve()") as process:
+        wait_until_ready()
+        process.send_signal(signal.SIGRTMIN + 5)
+        wait_until(got)
+        process.terminate()
+        assert process.wait(20) == 0 and got() == [signal.SIGRTMAX, STOP]
+
+
+def test_no_unlisted_signal_harms_the_wrapper_or_reaches_the_service():
+    names = "QUIT USR1 USR2 ALRM WINCH CONT XCPU IO PROF VTALRM PWR RTMIN RTMAX TSTP".split()
+    with wrapper("serve()") as process:
+        wait_until_ready()
+        for name in names:
+            process.send_signal(signal.Signals["SIG" + name])
+        process.terminate()
+        assert process.wait(20) == 0 and got() == [STOP]
+    assert read("log").count("it isn't in the table") == len(names)
+
+
+def test_ctrl_c_goes_through_the_table():
+    master, terminal = pty.openpty()
+    take_terminal = lambda: os.close(os.open(os.ttyname(terminal), os.O_RDWR))
+    with wrapper("sys.stdin.read(); serve()", stdin=terminal, start_new_session=True, preexec_fn=take_terminal) as process:
+        wait_until_ready()
+        os.write(master, b"\x03")
+        assert process.wait(20) == 0 and got() == [STOP]
+
+
+def test_input_and_output_pass_through_unchanged():
+    data = os.urandom(1 << 20).replace(b"\n", b"") * 64  # one huge line that isn't text
+    code = "data = sys.stdin.buffer.read(); sys.stdout.buffer.write(data); sys.stderr.buffer.write(data[::-1])"
+    pipes = dict.fromkeys(["stdin", "stdout", "stderr"], subprocess.PIPE)
+    with wrapper(code, **pipes) as process:
+        assert process.communicate(data, 60) == (data, data[::-1]) and process.returncode == 0
+    assert "couldn't be passed on" not in read("log")
+
+
+def test_phrases_are_heard_after_the_reader_has_gone():
+    with wrapper("serve()", stdout=subprocess.PIPE) as process:
+        process.stdout.close()
+        for count in (1, 2, 3):
+            process.send_signal(signal.SIGHUP)
+            wait_until(lambda: len(got()) == count)
+        process.terminate()
+        assert process.wait(20) == 0 and got() == [signal.SIGUSR1] * 3 + [STOP]
+    assert "some of the service's output couldn't be passed on" in read("log")
+
+
+def test_a_stalled_pipe_does_not_hold_up_a_stop():
+    with wrapper("while True: print('x' * 1000)", stdout=subprocess.PIPE) as process:
+        expect_kill_at_limit(process, 137, leaves_after=GRACE)
+    assert "#1 TERM" in read("log") and "couldn't be passed on" in read("log")
+
+
+def test_a_stalled_socket_holds_up_neither_a_stop_nor_the_exit():
+    ours, theirs = socket.socketpair()  # as a journal that has hung would be
+    with ours, wrapper("while True: print('x' * 1000, file=sys.stderr)", log=(), stderr=theirs) as process:
+        expect_kill_at_limit(process, 125, leaves_after=2 * GRACE)
+
+
+def test_a_flood_of_phrases_does_not_hold_up_a_stop():
+    with wrapper("os.execvp('yes', ['yes', 'is ready'])", stdout=subprocess.DEVNULL) as process:
+        expect_kill_at_limit(process, 137, leaves_after=GRACE)
+
+
+def test_a_suspended_service_is_killed_at_the_limit():
+    with wrapper("serve()") as process:
+        wait_until_ready()
+        os.kill(int(read("pid")), signal.SIGSTOP)
+        expect_kill_at_limit(process, 137, leaves_after=0)
+
+
+def test_a_flood_of_signals_is_accounted_for_and_does_not_hold_up_a_stop():
+    with wrapper("serve(obeys=False)") as process:
+        wait_until_ready()
+        began = time.monotonic()
+        while time.monotonic() - began < 1:
+            for kind in (signal.SIGHUP, signal.SIGUSR2):
+                os.kill(process.pid, kind)
+
+        service, began = int(read("pid")), time.monotonic()
+        while is_running(service):
+            assert time.monotonic() - began < STOP_LIMIT + SLACK
+            for kind in (signal.SIGTERM, signal.SIGHUP, signal.SIGUSR2) * 10:
+                os.kill(process.pid, kind)
+        assert process.wait(20) == 137
+
+    log = read("log")
+    lines = re.findall(r"^sigtrans: #(\d+) .*: (?:delivered|merged|dropped) ", log, re.M)
+    assert [int(number) for number in lines] == list(range(1, len(lines) + 1))
+    assert f"sigtrans: {len(lines)} received" in log
+    assert log.count("delivered as USR1") == got().count(signal.SIGUSR1) > 0
+    assert got().count(STOP) == 1 and got()[-1] == STOP
+
+
+STRAY = "print(subprocess.Popen(['sleep', '60'], start_new_session=True).pid, file=got); serve()"
+
+
+def test_nothing_outlives_the_service():
+    with wrapper(STRAY) as process:
+        wait_until_ready()
+        process.terminate()
+        assert process.wait(20) == 0 and not is_running(got()[0])
+
+
+def test_nothing_outlives_a_killed_wrapper():
+    with wrapper(STRAY):
+        wait_until_ready()
+    wait_until(lambda: not is_running(got()[0]) and not is_running(int(read("pid"))))
+
+
+top = os.getcwd()
+for name, test in list(globals().items()):
+    if name.startswith("test_"):
+        print(name, flush=True)
+        os.mkdir(f"{top}/{name}")
+        os.chdir(f"{top}/{name}")
+        test()
