@@ -24,6 +24,7 @@ pub data Report {
   entries: List<Entry>,
   ending: Ending,
   reached_stop_limit: Bool = false,
+  killed_leftovers: Bool = false,
   lost_output: Bool = false,
 }
 
@@ -33,6 +34,10 @@ pub fn Report.text(self) -> Text {
   for entry in @entries { text.add("sigtrans: {describe_entry(entry)}\n") }
   text.add("sigtrans: {describe_totals(@entries)}\n")
   if @reached_stop_limit { text.add("sigtrans: the stop limit ran out\n") }
+  if @killed_leftovers {
+    text.add("sigtrans: processes that the service left behind were killed\n")
+  }
+
   if @lost_output {
     text.add("sigtrans: some of the service's output couldn't be passed on\n")
   }

@@ -13,6 +13,7 @@ test "the log has a line for each signal, the totals and the ending" {
     ],
     ending: :signaled(9),
     reached_stop_limit: true,
+    killed_leftovers: true,
     lost_output: true,
   }
 
@@ -24,6 +25,7 @@ test "the log has a line for each signal, the totals and the ending" {
     sigtrans: #4 TERM at 61.000s while stopping: dropped because the service wasn't running
     sigtrans: 4 received: 1 delivered, 2 merged, 1 dropped
     sigtrans: the stop limit ran out
+    sigtrans: processes that the service left behind were killed
     sigtrans: some of the service's output couldn't be passed on
     sigtrans: the service was ended by KILL
 

@@ -8,6 +8,7 @@ import ./signals { Signal }
 import ./translator { Service }
 
 pub data CannotStart { ending: Ending }
+pub data Exit { ending: Ending, killed_leftovers: Bool = false }
 
 // Dropping a Process kills the service.
 pub type Process {
@@ -39,19 +40,22 @@ pub fn start(program: Setting, arguments: [Text]) -> Process {
   Process { child, output, error }
 }
 
-// Waits until the service has ended or the task is canceled, and leaves the status for `ending`.
+// Waits until the service has ended or the task is canceled, and leaves the status for `exit`.
 pub fn Process.wait(self) { _ = Exec.wait_without_reaping(@child) }
 
-// Returns none if the service is still running. Don't call it again once it has returned an ending.
-pub fn Process.ending(self) -> Ending? {
+// Returns none if the service is still running. Don't call it again once it has returned an Exit.
+pub fn Process.exit(self) -> Exit? {
   if not Exec.has_ended(@child) { return none }
 
-  match exec.wait_for_end(@child) {
+  killed_leftovers = Exec.killed_leftovers(@child)
+  ending: Ending = match exec.wait_for_end(@child) {
     :exited(code) => :exited(code)
     :killed(number) => :signaled(number)
-    :timed_out => none
+    :timed_out => return none
     :gone => panic("the service's status is only collected once")
   }
+
+  Exit { ending, killed_leftovers }
 }
 
 // The way that the translator reaches a service. `child` is none for one that didn't start.

@@ -19,12 +19,12 @@ test "a signal only counts as sent while the service is running" {
   expect Exec.calls == [["service", "--port", "80"]]
 
   with Service = process.target() {
-    expect Service.signal(:rt3) and process.ending() is none
+    expect Service.signal(:rt3) and process.exit() is none
     process.wait()
     expect not Service.signal(:hup)
   }
 
-  expect process.ending() == :exited(3)
+  expect process.exit()?.ending == :exited(3)
 }
 
 test "a kill ends a service that ignores signals" {
@@ -32,5 +32,5 @@ test "a kill ends a service that ignores signals" {
   process = start("service", [])
   with Service = process.target() { Service.kill() }
   process.wait()
-  expect process.ending() == :signaled(9)
+  expect process.exit()?.ending == :signaled(9)
 }

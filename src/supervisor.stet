@@ -3,10 +3,10 @@
 import queue
 import system
 import tasks
-import ./closing_log { Ending, Report }
+import ./closing_log { Report }
 import ./inbox { Inbox }
 import ./outlet { Outlets }
-import ./process { CannotStart, Process }
+import ./process { CannotStart, Exit, Process }
 import ./relay
 import ./signal_table { SignalTable }
 import ./translator { Service, Translator }
@@ -28,7 +28,7 @@ type Supervisor {
   translator: Translator,
   began: MonotonicTime,
   began_on: Moment,
-  ending: Ending? = none,
+  exit: Exit? = none,
   has_output_ended: Bool = false,
 }
 
@@ -48,7 +48,7 @@ pub fn run(
 
   service = process.start(program, arguments) catch CannotStart { ending } {
     with Service = process.no_target() {
-      return supervisor.close(edit signals, ending, lost_output: false)
+      return supervisor.close(edit signals, Exit { ending }, lost_output: false)
     }
   }
 
@@ -61,7 +61,7 @@ pub fn run(
 
     supervisor.close(
       edit signals,
-      supervisor.ending else :unconfirmed,
+      supervisor.exit else Exit { ending: :unconfirmed },
       lost_output: not is_output_complete,
     )
   }
@@ -91,8 +91,8 @@ fn Supervisor.watch(edit self, service: Process, edit signals: Inbox) {
 
     // Everything that has happened is taken in before a held signal is released.
     @take_phrases()
-    if @ending is none and service.ending() is some(ending) {
-      @ending = ending
+    if @exit is none and service.exit() is some(exit) {
+      @exit = exit
       @translator.end()
     }
 
@@ -106,8 +106,7 @@ fn Supervisor.leaving_time(self) -> Duration? {
 }
 
 fn Supervisor.is_finished(self) -> Bool {
-  (@ending is not none and @has_output_ended)
-    or (@leaving_time() is some(leave) and @now() >= leave)
+  (@exit is not none and @has_output_ended) or (@leaving_time() is some(leave) and @now() >= leave)
 }
 
 fn Supervisor.wait(self, service: Process, edit signals: Inbox) {
@@ -118,7 +117,7 @@ fn Supervisor.wait(self, service: Process, edit signals: Inbox) {
   _ = tasks.race(
     () => signals.wait(),
     () => if @has_output_ended { idle() } else { _ = queue.wait_for_item(heard) },
-    () => if @ending is not none { idle() } else { service.wait() },
+    () => if @exit is not none { idle() } else { service.wait() },
     () => tasks.sleep(time_left),
   )
 }
@@ -142,13 +141,14 @@ fn Supervisor.take_signals(edit self, edit signals: Inbox) {
   for signal in signals.take_all() { @translator.receive(signal, @now()) }
 }
 
-fn Supervisor.close(edit self, edit signals: Inbox, ending: Ending, lost_output: Bool) -> Finished {
+fn Supervisor.close(edit self, edit signals: Inbox, exit: Exit, lost_output: Bool) -> Finished {
   @translator.end()
   @take_signals(edit signals)
   report = Report {
     began: @began_on,
     entries: @translator.ledger.entries(),
-    ending,
+    ending: exit.ending,
+    killed_leftovers: exit.killed_leftovers,
     reached_stop_limit: @translator.was_killed,
     lost_output,
   }

@@ -204,6 +204,15 @@ def test_nothing_outlives_the_service():
         wait_until_ready()
         process.terminate()
         assert process.wait(20) == 0 and not is_running(got()[0])
+    assert "processes that the service left behind were killed" in read("log")
+
+
+def test_a_stray_process_and_a_stalled_pipe_do_not_hold_up_the_exit():
+    code = "subprocess.Popen(['yes'], stdout=2); time.sleep(0.5); serve()"
+    with wrapper(code, stderr=subprocess.PIPE) as process:
+        wait_until_ready()
+        process.terminate()
+        assert process.wait(STOP_LIMIT + GRACE + SLACK) == 0
 
 
 def test_nothing_outlives_a_killed_wrapper():
