@@ -114,12 +114,22 @@ Gap is Shown {
 // Terminals and service managers send these unasked, so the operator has to say what they mean.
 const required_signals: List<Signal> = [:hup, :int, :term]
 
+fn cell_gaps(rows: [Row], row: Row) -> List<Gap> {
+  claim if result.is_empty() and rows.has(row) { is_safe(rows, row) }
+
+  State.all.filter_map(
+    state => cell_fault(rows, row, state).map(fault => Gap.cell(row.signal, state, fault))
+  )
+}
+
 fn Draft.row_gaps(self) -> List<Gap> {
   var gaps = List<Gap>()
-  for row in @rows {
-    for state in State.all {
-      if cell_fault(@rows, row, state) is some(fault) { gaps.push(:cell(row.signal, state, fault)) }
+  for at, row in @rows {
+    invariant if gaps.is_empty() {
+      every done in @rows[..at] { is_safe(@rows, done) }
     }
+
+    gaps.append(cell_gaps(@rows, row))
   }
 
   for signal in required_signals {
@@ -166,6 +176,35 @@ pub type SignalTable {
   pub readonly stop_wait: Duration,
   // How long after the first stop request the service is killed.
   pub readonly stop_limit: Duration,
+}
+  claim every row in @rows { is_safe(@rows, row) }
+  claim every signal in required_signals { @rows.any(row => row.signal == signal) }
+  claim @rows.any(row => row.ready is :deliver(:stop(_)))
+  claim @phrases.any(phrase => phrase.from is :starting and phrase.to is :ready)
+
+// What the check has to guarantee of a row, said without the rules that it goes by.
+pub spec fn is_safe(rows: [Row], row: Row) -> Bool {
+  is_safe_when(rows, row, :starting)
+    and is_safe_when(rows, row, :ready)
+    and is_safe_when(rows, row, :reloading)
+    and is_safe_when(rows, row, :stopping)
+}
+
+pub spec fn is_safe_when(rows: [Row], row: Row, state: State) -> Bool {
+  action = row.action(state)
+  can_become_ready = state is :starting | :reloading
+
+  reloads_safely = if action is :deliver(delivery) and is_reload_signal(rows, delivery.signal()) {
+    delivery is :reload(_) and state is :ready
+  } else {
+    action is not :deliver(:reload(_))
+  }
+
+  holds_safely = action is not :hold or (can_become_ready and row.ready is :deliver(_))
+  keeps_stop = row.ready is not :deliver(:stop(_))
+    or not can_become_ready
+    or action is :hold | :deliver(:stop(_))
+  reloads_safely and holds_safely and keeps_stop
 }
 
 pub data Gaps { all: List<Gap> }
