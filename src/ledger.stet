@@ -63,7 +63,11 @@ pub fn Ledger.drop_held(edit self, reason: DropReason) {
 }
 
 // Returns the settled signals, in the order that they arrived.
-pub fn Ledger.entries(self) -> List<Entry> { @settled.sorted_by(entry => entry.number) }
+pub fn Ledger.entries(self) -> List<Entry> {
+  claim is_permutation(result, @settled)
+
+  @settled.sorted_by(entry => entry.number)
+}
 
 test "a held signal keeps its place, however late it's settled" {
   arrival = Arrival { signal: :hup, at: 1s, state: :starting }

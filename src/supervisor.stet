@@ -142,6 +142,10 @@ fn Supervisor.take_signals(edit self, edit signals: Inbox) {
 }
 
 fn Supervisor.close(edit self, edit signals: Inbox, exit: Exit, lost_output: Bool) -> Finished {
+  // The report has every signal in the ledger.
+  claim @translator.ledger.held.is_empty()
+  claim is_permutation(result.report.entries, @translator.ledger.settled)
+
   @translator.end()
   @take_signals(edit signals)
   report = Report {

@@ -1,7 +1,7 @@
 // Decides what becomes of each signal. It's told what happened and when, and it reaches the service
 // only through the port below.
 import ./ledger { Arrival, Ledger, Outcome }
-import ./signal_table { Delivery, Row, SignalTable, State }
+import ./signal_table { Delivery, Row, SignalTable, State, is_reload_signal }
 import ./signals { Signal }
 
 pub port Service {
@@ -21,11 +21,65 @@ pub type Translator {
   pub readonly was_killed: Bool = false,
   pub readonly has_ended: Bool = false,
 }
+  // The reload signal is only ever held as a reload.
+  claim every held in @ledger.held { is_honest(@rules, held.delivery) }
+
+  // A stop request leaves nothing but a stop held.
+  claim every held in @ledger.held {
+    (held.delivery is :stop(_)) == (@stop_requested_at is not none)
+  }
+
+  // However many requests there are for something, it's held once.
+  claim every held in @ledger.held {
+    @ledger.held.count(other => other.delivery == held.delivery) == 1
+  }
+
+  // Nothing is left held, and so missing from the closing log, once the service has ended.
+  claim if @has_ended { @ledger.held.is_empty() }
+
+spec fn is_honest(rules: SignalTable, delivery: Delivery) -> Bool {
+  (delivery is :reload(_)) == is_reload_signal(rules.rows, delivery.signal())
+}
+
+spec fn count_delivered(account: Ledger) -> Int {
+  account.settled.count(entry => entry.outcome is :delivered(_, _))
+}
 
 pub fn Translator.new(rules: SignalTable) -> Translator { Translator { rules } }
 
 // Takes in one signal. Call `advance` once all that has happened so far has been taken in.
 pub fn Translator.receive(edit self, signal: Signal, now: Duration) {
+  claim before Service.signal(sent) { not is_reload_signal(old @rules.rows, sent) }
+  claim Service.kill never called
+
+  // The signal is in the ledger, where it only counts as delivered if something was sent.
+  claim @ledger.size() == old @ledger.size() + 1
+  claim count_delivered(@ledger)
+    == count_delivered(old @ledger) + Service.signal.calls.count(call => call.result == true)
+
+  // The first stop request starts the limits, and nothing else starts or moves them.
+  claim @stop_requested_at
+    == if old @stop_requested_at is none
+        and @rules.row(signal) is some(own)
+        and own.requests_stop(old @state) {
+          some(now)
+        } else {
+          old @stop_requested_at
+        }
+
+  // Until a stop is requested, a signal that the table holds leaves its delivery in the queue.
+  claim if @rules.row(signal) is some(own)
+      and own.action(old @state) is :hold | :deliver(:reload(_))
+      and @stop_requested_at is none
+      and not @has_ended {
+    any held in @ledger.held { own.ready == :deliver(held.delivery) }
+  }
+
+  // Nothing but a stop request takes a held signal out of the queue.
+  claim if @stop_requested_at is none {
+    every held in old @ledger.held { @ledger.held.has(held) }
+  }
+
   arrival = Arrival { signal, at: now, state: @state }
   row = @rules.row(signal) else {
     @ledger.record(arrival, :dropped(:unlisted))
@@ -64,6 +118,9 @@ pub fn Translator.receive(edit self, signal: Signal, now: Duration) {
 }
 
 fn Translator.hold(edit self, arrival: Arrival, row: Row) {
+  proved require @rules.rows.has(row) and row.ready is :deliver(_) and not @has_ended
+  proved require if row.ready is :deliver(:stop(_)) { @stop_requested_at is not none }
+
   :deliver(delivery) = row.ready else panic("a table only holds what its ready column delivers")
 
   if @stop_requested_at is not none and delivery is not :stop(_) {
@@ -81,6 +138,11 @@ fn can_merge(later: Delivery, earlier: Delivery) -> Bool {
 }
 
 fn Translator.deliver(edit self, delivery: Delivery, now: Duration) -> Outcome {
+  // This is as of now, so a reload that was just sent rules out a second one.
+  proved require if is_reload_signal(@rules.rows, delivery.signal()) {
+    @state is :ready and delivery is :reload(_)
+  }
+
   if not Service.signal(delivery.signal()) { return :dropped(:not_sent) }
 
   match delivery {
@@ -102,7 +164,51 @@ pub fn Translator.hear(edit self, found: [Size]) {
 
 // Releases the held signals that are due, and kills a service that has outlasted its stop limit.
 pub fn Translator.advance(edit self, now: Duration) {
+  // The service is only told to reload while it's ready, and never after a stop request.
+  claim before Service.signal(sent) {
+    if is_reload_signal(old @rules.rows, sent) {
+      old @state is :ready and old @stop_requested_at is none
+    }
+  }
+
+  claim never uses Service.signal except [Translator.deliver]
+
+  // Nothing stays held while the service is ready, or past a stop's wait.
+  claim if @state is :ready { @ledger.held.is_empty() }
+  claim if @stop_requested_at is some(at) and now >= at + @rules.stop_wait {
+    @ledger.held.is_empty()
+  }
+
+  // Unless the service is stopping, a held signal only leaves the queue by being sent.
+  claim if old @state is not :stopping and @stop_requested_at is none {
+    every held in old @ledger.held {
+      @ledger.held.has(held)
+        or any Service.signal(sent) returned _ { sent == held.delivery.signal() }
+    }
+  }
+
+  // A service that's ready is sent the oldest held signal.
+  claim if old @state is :ready and (old @ledger.held).first() is some(first) {
+    any Service.signal(sent) returned _ { sent == first.delivery.signal() }
+  }
+
+  // A service is killed when it outlasts the stop limit, and never sooner.
+  claim (Service.kill called)
+    == (@stop_requested_at is some(at)
+      and now >= at + @rules.stop_limit
+      and not old @was_killed
+      and not @has_ended)
+
+  claim @stop_requested_at == old @stop_requested_at
+  claim @ledger.size() == old @ledger.size()
+  claim count_delivered(@ledger)
+    == count_delivered(old @ledger) + Service.signal.calls.count(call => call.result == true)
+
   while @ledger.held.first() is some(oldest) and @is_due(now) {
+    invariant if @stop_requested_at is none {
+      @state == old @state or (old @state is :ready and @state is :reloading)
+    }
+
     outcome: Outcome = if @state is not :stopping {
       @deliver(oldest.delivery, now)
     } else if oldest.delivery is :stop(_) {
@@ -141,6 +247,9 @@ pub fn Translator.next_deadline(self) -> Duration? {
 
 // Notes that the service is gone. Whatever is held, or arrives later, is dropped.
 pub fn Translator.end(edit self) {
+  claim @has_ended and @ledger.size() == old @ledger.size()
+  claim count_delivered(@ledger) == count_delivered(old @ledger)
+
   @ledger.drop_held(:service_ended)
   @has_ended = true
 }
