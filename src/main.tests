@@ -145,3 +145,29 @@ test "a log that can't be saved in the end goes to standard error" {
     expect wrapper.wait_for_exit(2m) == 125 and wrapper.stderr().contains("#1 QUIT")
   })
 }
+
+// Both relays and the loop are busy at once, and the simulation tries them in many orders.
+test "phrases on both streams race with signals, and each signal is still accounted for" {
+  with_tables(() => {
+    var steps: List<ScriptStep> = [:sleep(1s), :stdout("accepting connections\n")]
+    for _ in 0..3 {
+      steps += [:stderr("configuration loaded\n"), :stdout("configuration loaded\n"), :sleep(100ms)]
+    }
+
+    Exec.register("service", Script { steps: steps + [:sleep(1h)], ignores_signals: true })
+    wrapper = start_command("run --table good service")
+    _ = tasks.sleep(900ms)
+    simulate(only: [], () => {
+      _ = tasks.all(
+        () => send(wrapper, [:hup, :hup, :hup]),
+        () => send(wrapper, [:usr1, :quit, :term]),
+      )
+      expect wrapper.wait_for_exit(1m) == 137
+    })
+
+    lines = account(wrapper.stderr())
+    expect lines.count(line => line.starts_with("#")) == 6
+    expect lines.count(line => line.contains("delivered as")) + 1 == Exec.signals.size
+    expect Exec.signals.last_items(2) == [:winch, :kill]
+  })
+}
