@@ -102,7 +102,9 @@ test "no history harms the service or escapes the account" (choices: Choices, st
   var wrapper = Translator.new(table_file.parse(table_text(choices)))
   var now = 0s, sent = List<Signal>(), first_stop: Duration? = none
 
-  for step in steps + [:round_ends] {
+  // Generated histories are mostly short, so each ends with chances to release what's still held.
+  reload_ends: List<Step> = [:round_ends, :announces(:reloaded)]
+  for step in steps + [:announces(:started)] + reload_ends + reload_ends + [:round_ends] {
     match step {
       :arrives(incoming) => {
         if incoming is :term | :int {
