@@ -143,6 +143,8 @@ fn Translator.deliver(edit self, delivery: Delivery, now: Duration) -> Outcome {
     @state is :ready and delivery is :reload(_)
   }
 
+  claim if delivery is :reload(_) and result is :delivered(_, _) { @state is :reloading }
+
   if not Service.signal(delivery.signal()) { return :dropped(:not_sent) }
 
   match delivery {
@@ -207,6 +209,12 @@ pub fn Translator.advance(edit self, now: Duration) {
   while @ledger.held.first() is some(oldest) and @is_due(now) {
     invariant if @stop_requested_at is none {
       @state == old @state or (old @state is :ready and @state is :reloading)
+    }
+
+    // The first round sends the oldest held signal.
+    invariant if old @state is :ready and (old @ledger.held).first() is some(first) {
+      identical(self, old self)
+        or any Service.signal(sent) returned _ { sent == first.delivery.signal() }
     }
 
     outcome: Outcome = if @state is not :stopping {
