@@ -4,6 +4,8 @@
 - "A stop request … can't wait beyond its limit" could limit how long the request is held, or how
   long the service may take to obey it. Both are limited: `stop-wait` is the first, and `stop-limit`
   is the second. They both count from the first stop request.
+- The spec doesn't say what becomes of a signal that merged into a held one, if a stop then cancels
+  that. It stays "merged into #N", and #N is logged as dropped.
 
 ## Rules that must always hold
 1. My service is never told to reload unless it's ready.
@@ -13,3 +15,30 @@
 5. Every signal that was observed is in the closing log once, as delivered, merged or dropped, and
    "delivered" means that it was really sent.
 6. A table with a gap never starts my service.
+
+## Other rules
+- A line of output counts once its line break arrives, and changes the state at most once, by the
+  first phrase in the table that leads out of the current state. Phrases are case-sensitive.
+- Held signals leave oldest first. Those behind a reload wait until the service is ready again.
+- After a stop request, nothing but a stop is held. A `send` cell still applies.
+- If the service begins to stop while signals are held, a held stop is merged and the rest are dropped.
+  A service that stops by itself has no limit until a stop is requested.
+- Signals go to the service's own process, and not to its group. One that the system won't send is
+  logged as dropped.
+- When the service ends, the processes that it left behind are killed. If the wrapper is killed, so
+  are they and the service, and there's no log.
+- The system may fold repeats of a signal into one before the wrapper observes it. Signals that arrive
+  together may be logged in either order. Those that arrive while the log is written aren't observed.
+- CHLD, and signals that can't be caught (KILL, STOP, TTIN, TTOU, PIPE, URG, XFSZ and the faults), are
+  never observed and can't have a row. HUP is observed even under nohup.
+- The log is kept in memory until the end, so memory grows with the number of signals.
+- The service gets the wrapper's input, unless that's a terminal. Its output and errors pass through
+  unchanged, though lines of one may overtake those of the other.
+- A reader that stalls holds up the service, and so its phrases, but no signal or limit. The exception
+  is a standard error that the system won't let the wrapper write without blocking.
+- The wrapper waits at most 2 s past the stop limit for its output to be read, and 2 s more for the
+  log. If no stop was requested, it waits for the output without a limit, and for the log as long as
+  the stop limit and 2 s.
+- If output is lost, the service runs on and the log says so. If that's because standard output failed,
+  as on a full disk, an exit code of 0 becomes 101.
+- If the `--log` file can't be written in the end, the log goes to standard error, with exit code 125.
