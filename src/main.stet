@@ -66,18 +66,22 @@ fn can_log_to(file: cli.File, rules: cli.File) -> Bool {
   }
 }
 
-// Returns whether all of the log was written where it was meant to go.
-fn write_log(text: Str, file: cli.File?, error: Outlet) -> Bool {
-  // The line break ends any line that the service left unfinished.
-  named = file else return error.write("\n{text}")
+// Returns whether all of the log was written where it was meant to go. `patience` only limits
+// waiting for other programs, so that a long log or a slow disk doesn't lose the account.
+fn write_log(text: Str, file: cli.File?, error: Outlet, patience: Duration) -> Bool {
+  named = file else return write_within(patience, error, text)
 
-  io.append_lines(named.path(), text) catch e {
-    // The file may have used up the time, and the log is still worth saving.
-    _ = tasks.uncanceled(1s, () => error.write("\nsigtrans: {e}\n{text}"))
+  io.append_lines(named.path(), text, wait: patience / 2) catch e {
+    _ = write_within(patience / 2, error, "sigtrans: {e}\n{text}")
     return false
   }
 
   true
+}
+
+fn write_within(patience: Duration, error: Outlet, text: Str) -> Bool {
+  lines = "\n{text}"  // This ends any line that the service left unfinished.
+  tasks.limit_waits(patience, () => error.write(lines))
 }
 
 fn run(program: Setting, arguments: [Text], options: Run) -> u8 {
@@ -89,8 +93,7 @@ fn run(program: Setting, arguments: [Text], options: Run) -> u8 {
   inbox.open((edit signals) => {
     Finished { report, time_for_log } =
       supervisor.run(rules, program, arguments, outlets, edit signals)
-    is_logged =
-      tasks.limit_waits(time_for_log, () => write_log(report.text(), options.log, outlets.error))
+    is_logged = write_log(report.text(), options.log, outlets.error, time_for_log)
     if is_logged { report.ending.exit_code() } else { lost_log_code }
   })
 }

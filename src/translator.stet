@@ -159,6 +159,8 @@ fn Translator.deliver(edit self, delivery: Delivery, now: Duration) -> Outcome {
 // Takes in a line of output, given as the positions in the table of the phrases that it contains,
 // in order. This releases nothing, since the next line may already say that it's no longer safe.
 pub fn Translator.hear(edit self, found: [Size]) {
+  claim identical(self, Translator { ..old self, state: @state })
+
   if found.first_where(index => @rules.phrases[index].from == @state) is some(index) {
     @state = @rules.phrases[index].to
   }
@@ -189,8 +191,10 @@ pub fn Translator.advance(edit self, now: Duration) {
     }
   }
 
-  // A service that's ready is sent the oldest held signal.
-  claim if old @state is :ready and (old @ledger.held).first() is some(first) {
+  // The oldest held signal is sent if the service is ready, or if it's a stop whose wait is over.
+  spec is_wait_over = old @stop_requested_at is some(since) and now >= since + old @rules.stop_wait
+  spec must_send = old @state is :ready or (is_wait_over and old @state is not :stopping)
+  claim if must_send and (old @ledger.held).first() is some(first) {
     any Service.signal(sent) returned _ { sent == first.delivery.signal() }
   }
 
@@ -212,7 +216,7 @@ pub fn Translator.advance(edit self, now: Duration) {
     }
 
     // The first round sends the oldest held signal.
-    invariant if old @state is :ready and (old @ledger.held).first() is some(first) {
+    invariant if must_send and (old @ledger.held).first() is some(first) {
       identical(self, old self)
         or any Service.signal(sent) returned _ { sent == first.delivery.signal() }
     }

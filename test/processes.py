@@ -2,6 +2,7 @@
 """Tests the built program, $PROGRAM, against what only a real system does: stalled readers,
 terminals, floods and stray processes. It starts in an empty folder."""
 import contextlib
+import fcntl
 import os
 import pty
 import re
@@ -115,6 +116,8 @@ def test_no_unlisted_signal_harms_the_wrapper_or_reaches_the_service():
         wait_until_ready()
         for name in names:
             process.send_signal(signal.Signals["SIG" + name])
+            # The kernel discards a CONT that's still pending when a TSTP is sent.
+            wait_until(lambda: re.search(r"ShdPnd:\s+0+\n", read(f"/proc/{process.pid}/status")))
         process.terminate()
         assert process.wait(20) == 0 and got() == [STOP]
     assert read("log").count("it isn't in the table") == len(names)
@@ -159,6 +162,15 @@ def test_a_stalled_socket_holds_up_neither_a_stop_nor_the_exit():
     ours, theirs = socket.socketpair()  # as a journal that has hung would be
     with ours, wrapper("while True: print('x' * 1000, file=sys.stderr)", log=(), stderr=theirs) as process:
         expect_kill_at_limit(process, 125, leaves_after=2 * GRACE)
+
+
+def test_a_locked_log_file_holds_up_neither_the_exit_nor_the_account():
+    with wrapper("serve()", stderr=subprocess.PIPE) as process, open("log") as log:
+        fcntl.flock(log, fcntl.LOCK_EX)
+        wait_until_ready()
+        process.terminate()
+        assert process.wait(STOP_LIMIT + GRACE + SLACK) == 125
+        assert b"#1 TERM" in process.stderr.read()
 
 
 def test_a_flood_of_phrases_does_not_hold_up_a_stop():
