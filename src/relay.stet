@@ -1,24 +1,118 @@
-// Passes one of the service's output streams on, and reports the lines that have phrases.
+// Reads the service's output and errors into the backlog, and reports the lines that have phrases.
+// The event loop reads them itself, so that it has heard what the service wrote before it acts.
 import net
-import ./outlet { Outlet }
+import tasks
+import ./backlog { Backlog, Stream }
 import ./phrases { Scanner }
 
+// With this backlog a stream is left unread, so that a slow reader holds up the service, as it
+// would without the wrapper.
+const usual_backlog = 256 << 10
+
+// But a phrase may then be waiting in the pipe. So when it matters, reading goes on up to this.
+const max_backlog = 16 << 20
+
+// The most that Linux lets an ordinary process put in a pipe, and that one read returns.
+const max_pipe_bytes = 1 << 20
 const chunk_bytes = 64 << 10
 
-// Runs until the stream ends or the task is canceled, and returns whether all of it was passed on.
-// A slow reader holds up the service, as it would without the wrapper, but no other task. One that
-// has gone holds up nothing, since the phrases are still needed.
-pub fn run(from: net.ConnId, to: Outlet, phrases: [Text], report: fn(take List<Size>)) -> Bool {
-  var scanner = Scanner.new(copy phrases), chunk = List<u8>(), is_complete = true
-  loop {
-    chunk.clear()
-    match Net.read(from, edit chunk, chunk_bytes) {
+// The positions in the table of the phrases that a line contains.
+pub type Line = List<Size>
+
+type Progress =
+  | caught_up  // All that was in the pipe at the last look has been read.
+  | behind     // It was left unread, because of its backlog.
+  | ended      // The service has closed it, but there may still be a backlog.
+  | finished
+
+type Source { stream: Stream, pipe: net.ConnId, scanner: Scanner, progress: Progress = :caught_up }
+
+pub type Relay { sources: [Source; 2], has_failed: Bool = false }
+
+pub fn Relay.new(output: net.ConnId, error: net.ConnId, phrases: [Text]) -> Relay {
+  Relay {
+    sources: [
+      Source { stream: :output, pipe: output, scanner: Scanner.new(copy phrases) },
+      Source { stream: :error, pipe: error, scanner: Scanner.new(copy phrases) },
+    ],
+  }
+}
+
+// Returns the lines with phrases that have arrived, without waiting. `is_urgent` says that a
+// signal's fate depends on them.
+pub fn Relay.listen(edit self, is_urgent: Bool) -> List<Line> {
+  var recent = List<Line>()
+  for index in 0..@sources.size { recent.append(@read(index, usual_backlog)) }
+  if not is_urgent and recent.is_empty() { return [] }
+
+  // What was left waiting in one pipe is older than what has just come through the other.
+  var older = List<Line>()
+  for index in 0..@sources.size {
+    if @sources[index].progress is :behind { older.append(@read(index, max_backlog)) }
+  }
+
+  older + recent
+}
+
+fn Relay.read(edit self, index: Size, limit: Int) -> List<Line> {
+  edit source = @sources[index]
+  if source.progress is :ended | :finished {
+    if Backlog.size(source.stream) == 0 { source.progress = :finished }
+    return []
+  }
+
+  if Backlog.size(source.stream) >= limit {
+    source.progress = :behind
+    return []
+  }
+
+  source.progress = :caught_up
+  var lines = List<Line>()
+
+  // Reading until the pipe is empty would let a flood of output hold up a stop.
+  for _ in 0..max_pipe_bytes / chunk_bytes {
+    var chunk = List<u8>()
+    chunk.reserve(chunk_bytes)  // A read stops at the list's capacity.
+    match Net.read_some(source.pipe, edit chunk, chunk_bytes) {
       :ok(_) => {}
-      :closed => return is_complete
-      :timed_out | :canceled | :malformed => return false
+      :closed => source.progress = :ended
+      :broken => {
+        source.progress = :ended
+        @has_failed = true
+      }
     }
 
-    for found in take scanner.scan(chunk) { report(found) }
-    if not to.write(chunk) { is_complete = false }
+    is_full = chunk.size == chunk_bytes
+    lines.append(source.scanner.scan(chunk))
+    if not chunk.is_empty() { Backlog.add(source.stream, chunk) }
+    if not is_full { break }
+    _ = tasks.sleep(0s)  // Lets the chunk be written while the service fills the pipe again.
   }
+
+  lines
+}
+
+// Waits until `listen` has something to do, or the task is canceled.
+pub fn Relay.wait(self, is_urgent: Bool) {
+  limit = if is_urgent { max_backlog } else { usual_backlog }
+  _ = tasks.race(() => @sources[0].wait(limit), () => @sources[1].wait(limit))
+}
+
+fn Source.wait(self, limit: Int) {
+  match @progress {
+    :caught_up => {
+      backlog.wait_for_room(@stream, limit)
+      _ = Net.wait_for_any([@pipe], [])
+    }
+    :behind => backlog.wait_for_room(@stream, limit)
+    :ended => backlog.wait_for_room(@stream, 1)
+    :finished => _ = tasks.sleep(forever)
+  }
+}
+
+// Whether both streams have ended, and nothing is left to write.
+pub fn Relay.is_finished(self) -> Bool { @sources.all(source => source.progress is :finished) }
+
+pub fn Relay.has_lost_output(self) -> Bool {
+  @has_failed or Backlog.has_lost_output() or not @is_finished()
 }

@@ -23,13 +23,14 @@ INT     | stop RTMIN+3  | stop RTMIN+3  | stop RTMIN+3  | merge
 RTMIN+5 | drop          | send RTMAX    | send RTMAX    | drop
 starting  -> ready "is ready"
 reloading -> ready "is ready"
+ready -> reloading "rereading"
 stop-wait 1s
 stop-limit {STOP_LIMIT}s
 """
 
 # Writes the number of each signal that it gets to the file `got`, and then runs a test's code.
 SERVICE = """
-import os, signal, subprocess, sys, time
+import fcntl, os, signal, subprocess, sys, termios, time
 everything = signal.valid_signals()
 signal.pthread_sigmask(signal.SIG_BLOCK, everything)
 got = open("got", "w", buffering=1)
@@ -41,6 +42,21 @@ def serve(obeys=True):
         print(number, file=got)
         if number == signal.SIGUSR1: print("service is ready", flush=True)
         if number == signal.SIGRTMIN + 3 and obeys: sys.exit(0)
+
+# Prints until the wrapper has stopped reading, and leaves its pipe with room for a phrase.
+def stall(stream=1):
+    def unread(): return int.from_bytes(fcntl.ioctl(stream, termios.FIONREAD, bytes(4)), sys.byteorder)
+    while True:
+        os.write(stream, b"x" * 16383 + b"\\n")
+        deadline = time.monotonic() + 1
+        while unread():
+            if time.monotonic() > deadline: return
+            time.sleep(0.001)
+
+# Tells the test that the service has got this far, and waits until it's told to go on.
+def pause():
+    open("paused", "w").close()
+    while not os.path.exists("go"): time.sleep(0.01)
 
 with open("pid.new", "w") as file: print(os.getpid(), file=file)
 os.rename("pid.new", "pid")
@@ -152,6 +168,45 @@ def test_phrases_are_heard_after_the_reader_has_gone():
     assert "some of the service's output couldn't be passed on" in read("log")
 
 
+def expect_reload_to_wait(output):
+    """Sends HUP to a service that has printed its way into a reload of its own, with no reader."""
+    code = f"""
+def say(text, stream=1): os.write(stream, text.encode() + b"\\n")
+say("is ready"); time.sleep(0.2)
+{output}
+pause()
+if signal.sigpending(): print(0, file=got)
+serve()"""
+    with wrapper(code, stdout=subprocess.PIPE, stderr=subprocess.PIPE) as process:
+        wait_until(lambda: os.path.exists("paused"))
+        process.send_signal(signal.SIGHUP)
+        time.sleep(0.5)
+        open("go", "w").close()
+        wait_until(got)
+        process.terminate()
+        process.communicate(timeout=20)
+        assert process.returncode == 0 and got() == [signal.SIGUSR1, STOP]
+    assert re.search(r"#1 HUP at \S+ while reloading: delivered as USR1", read("log"))
+    assert "couldn't be passed on" not in read("log")
+
+
+def test_a_phrase_is_heard_while_a_write_waits_for_the_reader():
+    expect_reload_to_wait("say('x' * 70_000); time.sleep(0.2); say('rereading')")
+
+
+def test_a_phrase_is_heard_while_the_service_is_held_up():
+    expect_reload_to_wait("stall(); say('rereading')")
+
+
+def test_a_phrase_is_heard_at_the_end_of_an_enlarged_pipe():
+    enlarge = "fcntl.fcntl(1, fcntl.F_SETPIPE_SZ, 1 << 20)"
+    expect_reload_to_wait(f"stall(); {enlarge}; say('x' * 900_000); say('rereading')")
+
+
+def test_a_phrase_does_not_overtake_one_on_a_stream_that_is_held_up():
+    expect_reload_to_wait("say('rereading'); stall(); say('is ready'); say('rereading', 2); time.sleep(0.2)")
+
+
 def test_a_stalled_pipe_does_not_hold_up_a_stop():
     with wrapper("while True: print('x' * 1000)", stdout=subprocess.PIPE) as process:
         expect_kill_at_limit(process, 137, leaves_after=GRACE)
@@ -235,7 +290,7 @@ def test_nothing_outlives_a_killed_wrapper():
 
 top = os.getcwd()
 for name, test in list(globals().items()):
-    if name.startswith("test_"):
+    if name.startswith("test_") and all(word in name for word in sys.argv[1:]):
         print(name, flush=True)
         os.mkdir(f"{top}/{name}")
         os.chdir(f"{top}/{name}")
