@@ -6,6 +6,9 @@
   is the second. They both count from the first stop request.
 - The spec doesn't say what becomes of a signal that merged into a held one, if a stop then cancels
   that. It stays "merged into #N", and #N is logged as dropped.
+- If a stalled reader leaves the wrapper with 16 MiB of a stream, it can't hear more without dropping
+  output or growing without limit. Rule 1 then comes before rule 2: the service isn't known to be
+  ready, so a reload stays held until the reader moves. Other signals go by the last state heard.
 
 ## Rules that must always hold
 1. My service is never told to reload unless it's ready.

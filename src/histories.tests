@@ -123,14 +123,16 @@ test "no history harms the service or escapes the account" (choices: Choices, st
         wrapper.hear([Int(change)])
       }
       :round_ends => {
-        wrapper.advance(now)
+        wrapper.advance(now, is_behind: false)
         expect not (Service.state is :ready and Service.is_owed_reload)
       }
       // As in the real loop, time alone only wakes the wrapper at the deadline that it named.
       :second_passes => {
-        wrapper.advance(now)
+        wrapper.advance(now, is_behind: false)
         now += 1s
-        if wrapper.next_deadline() is some(deadline) and deadline <= now { wrapper.advance(now) }
+        if wrapper.next_deadline() is some(deadline) and deadline <= now {
+          wrapper.advance(now, is_behind: false)
+        }
 
         waited = first_stop.map(at => now - at) else 0s
         expect waited < 2s or Service.state is :stopping

@@ -92,6 +92,9 @@ fn Relay.read(edit self, index: Size, limit: Int) -> List<Line> {
   lines
 }
 
+// Whether `listen` left a stream unread, so that a phrase may be waiting in it.
+pub fn Relay.is_behind(self) -> Bool { @sources.any(source => source.progress is :behind) }
+
 // Waits until `listen` has something to do, or the task is canceled.
 pub fn Relay.wait(self, is_urgent: Bool) {
   limit = if is_urgent { max_backlog } else { usual_backlog }

@@ -80,7 +80,7 @@ fn Supervisor.watch(edit self, service: Process, edit relay: Relay, edit signals
     }
 
     @receive_all(arrived)
-    @translator.advance(@now())
+    @translator.advance(@now(), is_behind: relay.is_behind())
   }
 }
 

@@ -167,18 +167,24 @@ pub fn Translator.hear(edit self, found: [Size]) {
 }
 
 // Releases the held signals that are due, and kills a service that has outlasted its stop limit.
-pub fn Translator.advance(edit self, now: Duration) {
-  // The service is only told to reload while it's ready, and never after a stop request.
+// `is_behind` says that some of its output hasn't been heard, so it may no longer be ready.
+pub fn Translator.advance(edit self, now: Duration, is_behind: Bool) {
+  // The service is only told to reload while it's known to be ready, and never after a stop
+  // request.
   claim before Service.signal(sent) {
     if is_reload_signal(old @rules.rows, sent) {
-      old @state is :ready and old @stop_requested_at is none
+      old @state is :ready and not is_behind and old @stop_requested_at is none
     }
   }
 
   claim never uses Service.signal except [Translator.deliver]
 
-  // Nothing stays held while the service is ready, or past a stop's wait.
-  claim if @state is :ready { @ledger.held.is_empty() }
+  // Nothing stays held while the service is known to be ready, or past a stop's wait. If it may no
+  // longer be ready, only a reload waits, with what's behind it.
+  claim if @state is :ready and @ledger.held.first() is some(first) {
+    is_behind and first.delivery is :reload(_)
+  }
+
   claim if @stop_requested_at is some(at) and now >= at + @rules.stop_wait {
     @ledger.held.is_empty()
   }
@@ -193,7 +199,9 @@ pub fn Translator.advance(edit self, now: Duration) {
 
   // The oldest held signal is sent if the service is ready, or if it's a stop whose wait is over.
   spec is_wait_over = old @stop_requested_at is some(since) and now >= since + old @rules.stop_wait
-  spec must_send = old @state is :ready or (is_wait_over and old @state is not :stopping)
+  spec is_in_doubt = is_behind and (old @ledger.held).first()?.delivery is some(:reload(_))
+  spec must_send =
+    (old @state is :ready and not is_in_doubt) or (is_wait_over and old @state is not :stopping)
   claim if must_send and (old @ledger.held).first() is some(first) {
     any Service.signal(sent) returned _ { sent == first.delivery.signal() }
   }
@@ -210,7 +218,7 @@ pub fn Translator.advance(edit self, now: Duration) {
   claim count_delivered(@ledger)
     == count_delivered(old @ledger) + Service.signal.calls.count(call => call.result == true)
 
-  while @ledger.held.first() is some(oldest) and @is_due(now) {
+  while @ledger.held.first() is some(oldest) and @is_due(oldest.delivery, now, is_behind) {
     invariant if @stop_requested_at is none {
       @state == old @state or (old @state is :ready and @state is :reloading)
     }
@@ -238,9 +246,13 @@ pub fn Translator.advance(edit self, now: Duration) {
   }
 }
 
-// Whether held signals have to be settled now. After a stop request, only a stop can be held.
-fn Translator.is_due(self, now: Duration) -> Bool {
-  @state is :ready | :stopping or (@release_time() is some(release) and now >= release)
+// Whether a held signal has to be settled now. After a stop request, only a stop can be held.
+fn Translator.is_due(self, delivery: Delivery, now: Duration, is_behind: Bool) -> Bool {
+  match @state {
+    :starting | :reloading => @release_time() is some(release) and now >= release
+    :ready => not (is_behind and delivery is :reload(_))
+    :stopping => true
+  }
 }
 
 fn Translator.release_time(self) -> Duration? {

@@ -25,13 +25,13 @@ fn starting() -> Translator { Translator.new(table_file.parse(example)) }
 fn Translator.gets(edit self, incoming: [Signal], now: Duration) {
   for signal in incoming {
     @receive(signal, now)
-    @advance(now)
+    @advance(now, is_behind: false)
   }
 }
 
 fn Translator.prints(edit self, phrase: Size, now: Duration) {
   @hear([phrase])
-  @advance(now)
+  @advance(now, is_behind: false)
 }
 
 fn Translator.outcomes(self) -> List<Outcome> { @ledger.entries().map(entry => entry.outcome) }
@@ -65,6 +65,20 @@ test "held signals leave in order, and those behind a reload wait for it" {
   expect translator.outcomes() == [:delivered(:hup, 2s), :delivered(:usr2, 3s)]
 }
 
+test "while some output is unheard, a reload waits, but a signal ahead of it or a stop doesn't" {
+  var translator = starting()
+  translator.gets([:usr1, :hup], 1s)
+  translator.hear([accepting])
+  translator.advance(2s, is_behind: true)
+  expect Service.got == [:usr2]
+
+  translator.advance(3s, is_behind: false)
+  translator.gets([:term], 4s)
+  translator.hear([loaded])
+  translator.advance(5s, is_behind: true)
+  expect Service.got == [:usr2, :hup, :winch]
+}
+
 test "a stop request cancels held reloads and later ones, even while it's held itself" {
   var translator = starting()
   translator.gets([:hup, :term, :hup, :term], 1s)
@@ -92,14 +106,14 @@ test "a stop is delivered at stop-wait and enforced at stop-limit, both from the
   translator.gets([:term], 6s - 1us)
   expect Service.got == [] and translator.next_deadline() == 6s
 
-  translator.advance(6s)
+  translator.advance(6s, is_behind: false)
   expect Service.got == [:winch] and translator.next_deadline() == 11s
 
   translator.gets([:term], 11s - 1us)
   expect Service.kills == 0
 
-  translator.advance(11s)
-  translator.advance(12s)
+  translator.advance(11s, is_behind: false)
+  translator.advance(12s, is_behind: false)
   expect Service.kills == 1 and translator.next_deadline() is none
 }
 
@@ -144,7 +158,7 @@ test "nothing is held or sent once the service has ended" {
   translator.gets([:hup, :quit], 1s)
   translator.end()
   translator.gets([:int], 2s)
-  translator.advance(1h)
+  translator.advance(1h, is_behind: false)
   expect translator.outcomes()
     == [:dropped(:service_ended), :dropped(:unlisted), :dropped(:service_ended)]
   expect Service.got == [] and Service.kills == 0

@@ -207,6 +207,34 @@ def test_a_phrase_does_not_overtake_one_on_a_stream_that_is_held_up():
     expect_reload_to_wait("say('rereading'); stall(); say('is ready'); say('rereading', 2); time.sleep(0.2)")
 
 
+def peak_memory(process):
+    return int(re.search(r"VmHWM:\s+(\d+) kB", read(f"/proc/{process.pid}/status"))[1]) << 10
+
+
+def test_a_full_backlog_stops_growing_and_holds_a_reload_until_the_reader_moves():
+    # The first HUP is held, so the wrapper reads all that it may, and leaves the last line unread.
+    code = """
+pause()
+os.write(1, b"is ready\\nrereading\\n"); stall(); os.write(2, b"is ready\\n"); time.sleep(0.2)
+os.write(1, b"rereading\\n"); time.sleep(0.2)
+if signal.sigpending(): print(0, file=got)
+open("stalled", "w").close()
+serve()"""
+    with wrapper(code, stdout=subprocess.PIPE, stderr=subprocess.DEVNULL) as process:
+        wait_until(lambda: os.path.exists("paused"))
+        process.send_signal(signal.SIGHUP)
+        open("go", "w").close()
+        wait_until(lambda: os.path.exists("stalled"))
+        for _ in range(1000):
+            process.send_signal(signal.SIGHUP)
+        time.sleep(0.5)
+        assert got() == [] and peak_memory(process) < 64 << 20
+
+        os.set_blocking(process.stdout.fileno(), False)
+        wait_until(lambda: (process.stdout.read(), got())[1])
+        assert got() == [signal.SIGUSR1]
+
+
 def test_a_stalled_pipe_does_not_hold_up_a_stop():
     with wrapper("while True: print('x' * 1000)", stdout=subprocess.PIPE) as process:
         expect_kill_at_limit(process, 137, leaves_after=GRACE)

@@ -1,0 +1,72 @@
+// No task writes the backlog in these tests, so the reader has stalled until a test takes a piece.
+import exec { FakeChildren, FakeExec, FakeStreams, Script, ScriptStep, Scripts }
+import unix { Children }
+import ./backlog { Backlogs }
+import ./process { Process }
+
+with Exec, Scripts = FakeExec.new(),
+  Children = FakeChildren.new(),
+  Net = FakeStreams.new(),
+  Backlog = Backlogs.new()
+
+const ready: Line = [0]
+const rereading: Line = [1]
+
+// Returns a service that has already printed all of this.
+fn service_after(steps: List<ScriptStep>) -> Process {
+  Exec.register("service", Script { steps })
+  service = process.start("service", [])
+  _ = tasks.sleep(1s)
+  service
+}
+
+fn relay_for(service: Process) -> Relay {
+  Relay.new(service.output, service.error, ["ready", "rereading"])
+}
+
+fn fill_backlog(size: Size) { Backlog.add(:output, List.filled(size, u8('x'))) }
+
+fn take_piece() -> List<u8> {
+  piece = Backlog.next_piece(:output) else panic("the test left a backlog")
+  Backlog.finish_piece(:output, piece.size, true)
+  piece
+}
+
+test "a slow reader holds up a stream, but not once a signal depends on its phrases" {
+  service = service_after([:stdout("rereading\n")])
+  var relay = relay_for(service)
+  fill_backlog(usual_backlog)
+  expect relay.listen(is_urgent: false).is_empty() and relay.is_behind()
+  expect relay.listen(is_urgent: true) == [rereading] and not relay.is_behind()
+}
+
+test "a phrase that was held up comes before a new one on the other stream" {
+  service = service_after([:stdout("ready\n"), :stderr("rereading\n")])
+  var relay = relay_for(service)
+  fill_backlog(usual_backlog)
+  expect relay.listen(is_urgent: each(false, true)) == [ready, rereading]
+}
+
+test "a full backlog leaves the relay behind, until the reader makes room" {
+  service = service_after([:sleep(1h)])
+  var relay = relay_for(service)
+  fill_backlog(max_backlog)
+  expect relay.listen(is_urgent: true).is_empty() and relay.is_behind()
+  expect tasks.within(1s, () => relay.wait(is_urgent: true)) is :cut_short(_)
+
+  // Nothing more has been printed, and a held reload still has to get its turn.
+  _ = take_piece()
+  expect tasks.within(1s, () => relay.wait(is_urgent: true)) is :whole(_)
+  expect relay.listen(is_urgent: true).is_empty() and not relay.is_behind()
+}
+
+test "output counts as lost until the last of it is written" {
+  service = service_after([:stdout("goodbye\n")])
+  var relay = relay_for(service)
+  for _ in 0..3 { _ = relay.listen(is_urgent: false) }
+  expect relay.has_lost_output() and not relay.is_finished()
+
+  expect take_piece() == "goodbye\n".bytes
+  _ = relay.listen(is_urgent: false)
+  expect relay.is_finished() and not relay.has_lost_output()
+}
