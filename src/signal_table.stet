@@ -162,7 +162,7 @@ fn Draft.limit_gaps(self) -> List<Gap> {
   var gaps = List<Gap>()
   if can_hold_stop and @stop_wait is none { gaps.push(:no_stop_wait) }
   if @stop_limit is none { gaps.push(:no_stop_limit) }
-  if @stop_wait is some(wait) and @stop_limit is some(limit) and wait >= limit {
+  if @stop_limit is some(limit) and (@stop_wait else 0s) >= limit {
     gaps.push(:wait_not_below_limit)
   }
 
@@ -181,6 +181,7 @@ pub type SignalTable {
   claim every signal in required_signals { @rows.any(row => row.signal == signal) }
   claim @rows.any(row => row.ready is :deliver(:stop(_)))
   claim @phrases.any(phrase => phrase.from is :starting and phrase.to is :ready)
+  claim @stop_wait < @stop_limit
 
 // What the check has to guarantee of a row, said without the rules that it goes by.
 pub spec fn is_safe(rows: [Row], row: Row) -> Bool {
@@ -211,6 +212,14 @@ pub data Gaps { all: List<Gap> }
 
 // Fails with every gap that the draft has.
 pub fn Draft.checked(self) -> SignalTable {
+  // The table is the one that was written.
+  claim if succeeds {
+    result.rows == @rows
+      and result.phrases == @phrases
+      and @stop_limit == result.stop_limit
+      and (@stop_wait is none or @stop_wait == result.stop_wait)
+  }
+
   gaps = @row_gaps() + @phrase_gaps() + @limit_gaps()
   if not gaps.is_empty() { fail Gaps { all: gaps } }
 

@@ -95,9 +95,26 @@ fn Supervisor.is_finished(self, relay: Relay) -> Bool {
     or (@leaving_time() is some(leave) and @now() >= leave)
 }
 
-fn Supervisor.wait(self, service: Process, relay: Relay, edit signals: Inbox) {
+// How long the loop may sleep if nothing happens.
+fn Supervisor.time_left(self, now: Duration) -> Duration {
+  // It's never asleep when a held stop or a kill falls due, or when it's time to leave.
+  claim if @translator.stop_requested_at is some(at) {
+    result <= at + @translator.rules.stop_limit + grace - now
+  }
+
+  claim if @translator.stop_requested_at is some(at)
+      and not @translator.has_ended
+      and not @translator.was_killed {
+    result <= at + @translator.rules.stop_limit - now
+      and (not @is_holding() or result <= at + @translator.rules.stop_wait - now)
+  }
+
   deadline = @translator.next_deadline() else @leaving_time()
-  time_left = if deadline is some(time) { time - @now() } else { forever }
+  if deadline is some(time) { time - now } else { forever }
+}
+
+fn Supervisor.wait(self, service: Process, relay: Relay, edit signals: Inbox) {
+  time_left = @time_left(@now())
 
   // A source that has ended would return at once in every round.
   _ = tasks.race(

@@ -29,6 +29,9 @@ pub type Translator {
     (held.delivery is :stop(_)) == (@stop_requested_at is not none)
   }
 
+  // A service only stops once, so there's never a second held stop.
+  claim if @stop_requested_at is not none { @ledger.held.size <= 1 }
+
   // However many requests there are for something, it's held once.
   claim every held in @ledger.held {
     @ledger.held.count(other => other.delivery == held.delivery) == 1
@@ -36,6 +39,9 @@ pub type Translator {
 
   // Nothing is left held, and so missing from the closing log, once the service has ended.
   claim if @has_ended { @ledger.held.is_empty() }
+
+  // The table never changes.
+  claim every method { identical(@rules, old @rules) }
 
 spec fn is_honest(rules: SignalTable, delivery: Delivery) -> Bool {
   (delivery is :reload(_)) == is_reload_signal(rules.rows, delivery.signal())
@@ -75,10 +81,24 @@ pub fn Translator.receive(edit self, signal: Signal, now: Duration) {
     any held in @ledger.held { own.ready == :deliver(held.delivery) }
   }
 
-  // Nothing but a stop request takes a held signal out of the queue.
-  claim if @stop_requested_at is none {
-    every held in old @ledger.held { @ledger.held.has(held) }
+  // A stop request is sent or held, unless the service is already stopping or gone.
+  claim if @rules.row(signal) is some(own)
+      and own.requests_stop(old @state)
+      and old @state is not :stopping
+      and not @has_ended {
+    if own.action(old @state) is :deliver(:stop(kind)) {
+      any Service.signal(sent) returned _ { sent == kind }
+    } else {
+      @ledger.held.first()?.delivery is some(:stop(_))
+    }
   }
+
+  // Only the first stop request takes anything out of the queue, so a held stop stays there.
+  claim if @stop_requested_at == old @stop_requested_at {
+    @ledger.held.starts_with(old @ledger.held)
+  }
+
+  claim @was_killed == old @was_killed and @has_ended == old @has_ended
 
   arrival = Arrival { signal, at: now, state: @state }
   row = @rules.row(signal) else {
@@ -190,7 +210,7 @@ pub fn Translator.advance(edit self, now: Duration, is_behind: Bool) {
   }
 
   // Unless the service is stopping, a held signal only leaves the queue by being sent.
-  claim if old @state is not :stopping and @stop_requested_at is none {
+  claim if old @state is not :stopping {
     every held in old @ledger.held {
       @ledger.held.has(held)
         or any Service.signal(sent) returned _ { sent == held.delivery.signal() }
@@ -206,6 +226,11 @@ pub fn Translator.advance(edit self, now: Duration, is_behind: Bool) {
     any Service.signal(sent) returned _ { sent == first.delivery.signal() }
   }
 
+  // Until then, all that's held stays held while the service is starting or reloading.
+  claim if old @state is :starting | :reloading and not is_wait_over {
+    Service.signal never called and identical(@ledger, old @ledger)
+  }
+
   // A service is killed when it outlasts the stop limit, and never sooner.
   claim (Service.kill called)
     == (@stop_requested_at is some(at)
@@ -213,7 +238,8 @@ pub fn Translator.advance(edit self, now: Duration, is_behind: Bool) {
       and not old @was_killed
       and not @has_ended)
 
-  claim @stop_requested_at == old @stop_requested_at
+  claim @was_killed == (old @was_killed or Service.kill called)
+  claim @stop_requested_at == old @stop_requested_at and @has_ended == old @has_ended
   claim @ledger.size() == old @ledger.size()
   claim count_delivered(@ledger)
     == count_delivered(old @ledger) + Service.signal.calls.count(call => call.result == true)
@@ -265,6 +291,13 @@ pub fn Translator.kill_time(self) -> Duration? {
 
 // Returns when `advance` has to be called next, even if nothing happens.
 pub fn Translator.next_deadline(self) -> Duration? {
+  // A stop that's still pending always has a deadline, and it's never past either of its limits.
+  claim if @stop_requested_at is some(at) and not @has_ended and not @was_killed {
+    result is some(deadline)
+      and deadline <= at + @rules.stop_limit
+      and (@ledger.held.is_empty() or deadline == at + @rules.stop_wait)
+  }
+
   if @has_ended or @was_killed { return none }
   if @ledger.held.is_empty() { @kill_time() } else { @release_time() }
 }
@@ -273,6 +306,7 @@ pub fn Translator.next_deadline(self) -> Duration? {
 pub fn Translator.end(edit self) {
   claim @has_ended and @ledger.size() == old @ledger.size()
   claim count_delivered(@ledger) == count_delivered(old @ledger)
+  claim @stop_requested_at == old @stop_requested_at and @was_killed == old @was_killed
 
   @ledger.drop_held(:service_ended)
   @has_ended = true
