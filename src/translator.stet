@@ -40,15 +40,38 @@ pub type Translator {
   // Nothing is left held, and so missing from the closing log, once the service has ended.
   claim if @has_ended { @ledger.held.is_empty() }
 
-  // The table never changes.
-  claim every method { identical(@rules, old @rules) }
+  // What's held for a signal, or logged as delivered for it, is what its cell in the table says.
+  claim every held in @ledger.held { asked_for(@rules, held.arrival) == held.delivery }
+  claim every entry in @ledger.settled {
+    if entry.outcome is :delivered(sent, _) {
+      asked_for(@rules, entry.arrival) is some(delivery) and delivery.signal() == sent
+    }
+  }
+
+  // The table never changes, and nor does an outcome once it's settled.
+  claim every method {
+    identical(@rules, old @rules) and @ledger.settled.starts_with(old @ledger.settled)
+  }
 
 spec fn is_honest(rules: SignalTable, delivery: Delivery) -> Bool {
   (delivery is :reload(_)) == is_reload_signal(rules.rows, delivery.signal())
 }
 
-spec fn count_delivered(account: Ledger) -> Int {
-  account.settled.count(entry => entry.outcome is :delivered(_, _))
+// What the table has the service sent for a signal, at once or after holding it.
+spec fn asked_for(rules: SignalTable, arrival: Arrival) -> Delivery? {
+  row = try rules.row(arrival.signal)
+  cell = if row.action(arrival.state) is :hold { row.ready } else { row.action(arrival.state) }
+  if cell is :deliver(delivery) { delivery } else { none }
+}
+
+// How often the ledger says that the service was sent this signal.
+spec fn count_logged(account: Ledger, kind: Signal) -> Int {
+  account.settled.count(entry => entry.outcome is :delivered(logged, _) and logged == kind)
+}
+
+// How often it really was, in the current call.
+spec fn count_sent(kind: Signal) -> Int {
+  Service.signal.calls.count(call => call.args.kind == kind and call.result == true)
 }
 
 pub fn Translator.new(rules: SignalTable) -> Translator { Translator { rules } }
@@ -58,10 +81,26 @@ pub fn Translator.receive(edit self, signal: Signal, now: Duration) {
   claim before Service.signal(sent) { not is_reload_signal(old @rules.rows, sent) }
   claim Service.kill never called
 
-  // The signal is in the ledger, where it only counts as delivered if something was sent.
+  // A `send` or `stop` cell is carried out at once, and nothing else is sent.
+  spec cell = (old @rules).row(signal).map(own => own.action(old @state))
+  claim before Service.signal(sent) { cell is some(:deliver(asked)) and sent == asked.signal() }
+  claim Service.signal.calls.size
+    == if cell is some(:deliver(:send(_) | :stop(_))) and not @has_ended { 1 } else { 0 }
+
+  // The signal is in the ledger as it came, under the next number.
+  spec observed = Arrival { signal, at: now, state: old @state }
   claim @ledger.size() == old @ledger.size() + 1
-  claim count_delivered(@ledger)
-    == count_delivered(old @ledger) + Service.signal.calls.count(call => call.result == true)
+  claim (@ledger.held.last() is some(held)
+      and held.number == @ledger.size()
+      and held.arrival == observed)
+    or (@ledger.settled.last() is some(entry)
+      and entry.number == @ledger.size()
+      and entry.arrival == observed)
+
+  // The ledger counts as delivered just the signals that were sent.
+  claim every kind: Signal {
+    count_logged(@ledger, kind) == count_logged(old @ledger, kind) + count_sent(kind)
+  }
 
   // The first stop request starts the limits, and nothing else starts or moves them.
   claim @stop_requested_at
@@ -138,8 +177,9 @@ pub fn Translator.receive(edit self, signal: Signal, now: Duration) {
 }
 
 fn Translator.hold(edit self, arrival: Arrival, row: Row) {
-  proved require @rules.rows.has(row) and row.ready is :deliver(_) and not @has_ended
+  proved require @rules.rows.has(row) and not @has_ended
   proved require if row.ready is :deliver(:stop(_)) { @stop_requested_at is not none }
+  proved require row.ready is :deliver(wanted) and asked_for(@rules, arrival) == wanted
 
   :deliver(delivery) = row.ready else panic("a table only holds what its ready column delivers")
 
@@ -197,6 +237,11 @@ pub fn Translator.advance(edit self, now: Duration, is_behind: Bool) {
     }
   }
 
+  // Nothing is sent but what was held.
+  claim before Service.signal(sent) {
+    (old @ledger.held).any(held => held.delivery.signal() == sent)
+  }
+
   claim never uses Service.signal except [Translator.deliver]
 
   // Nothing stays held while the service is known to be ready, or past a stop's wait. If it may no
@@ -241,13 +286,17 @@ pub fn Translator.advance(edit self, now: Duration, is_behind: Bool) {
   claim @was_killed == (old @was_killed or Service.kill called)
   claim @stop_requested_at == old @stop_requested_at and @has_ended == old @has_ended
   claim @ledger.size() == old @ledger.size()
-  claim count_delivered(@ledger)
-    == count_delivered(old @ledger) + Service.signal.calls.count(call => call.result == true)
+  claim every kind: Signal {
+    count_logged(@ledger, kind) == count_logged(old @ledger, kind) + count_sent(kind)
+  }
 
   while @ledger.held.first() is some(oldest) and @is_due(oldest.delivery, now, is_behind) {
     invariant if @stop_requested_at is none {
       @state == old @state or (old @state is :ready and @state is :reloading)
     }
+
+    // Signals only leave the queue, so all that was true of those in it still is.
+    invariant every held in @ledger.held { (old @ledger.held).has(held) }
 
     // The first round sends the oldest held signal.
     invariant if must_send and (old @ledger.held).first() is some(first) {
@@ -305,7 +354,10 @@ pub fn Translator.next_deadline(self) -> Duration? {
 // Notes that the service is gone. Whatever is held, or arrives later, is dropped.
 pub fn Translator.end(edit self) {
   claim @has_ended and @ledger.size() == old @ledger.size()
-  claim count_delivered(@ledger) == count_delivered(old @ledger)
+  claim every kind: Signal {
+    count_logged(@ledger, kind) == count_logged(old @ledger, kind)
+  }
+
   claim @stop_requested_at == old @stop_requested_at and @was_killed == old @was_killed
 
   @ledger.drop_held(:service_ended)
