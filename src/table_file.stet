@@ -52,21 +52,22 @@ fn read_limit(edit limit: Duration?, line: Str) {
 fn read_phrase(edit phrases: List<Phrase>, line: Str) {
   malformed = BadLine { message: `a phrase is written as: starting -> ready "some text"` }
   (states, some(quoted)) = line.cut('"') else fail malformed
-  (from, some(to)) = states.cut_text("->") else fail malformed
+  (from_name, some(to_name)) = states.cut_text("->") else fail malformed
   text = quoted.strip_suffix("\"") else fail malformed
-  phrase = Phrase { from: parse_state(from.trim()), to: parse_state(to.trim()), text }
+  from = parse_state(from_name.trim())
+  to = parse_state(to_name.trim())
 
   if text.is_empty() {
     fail BadLine { message: "an empty phrase would match every line" }
   }
 
-  if phrase.from == phrase.to { fail BadLine { message: "a phrase has to change the state" } }
-  if phrase.from is :stopping { fail BadLine { message: "no state comes after stopping" } }
-  if phrases.any(other => other.from == phrase.from and other.text == text) {
-    fail BadLine { message: "that phrase already leads out of {phrase.from}" }
+  if from == to { fail BadLine { message: "a phrase has to change the state" } }
+  if from is :stopping { fail BadLine { message: "no state comes after stopping" } }
+  if phrases.any(other => other.from == from and other.text == text) {
+    fail BadLine { message: "that phrase already leads out of {from}" }
   }
 
-  phrases.push(phrase)
+  phrases.push(Phrase { from, to, text })
 }
 
 fn read_row(edit rows: List<Row>, line: Str) {

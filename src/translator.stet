@@ -48,6 +48,11 @@ pub type Translator {
     }
   }
 
+  // No state comes after stopping, so a service on its way out is never told to reload.
+  claim every method {
+    if old @state is :stopping { @state is :stopping }
+  }
+
   // The table never changes, and nor does an outcome once it's settled.
   claim every method {
     identical(@rules, old @rules) and @ledger.settled.starts_with(old @ledger.settled)
@@ -74,7 +79,16 @@ spec fn count_sent(kind: Signal) -> Int {
   Service.signal.calls.count(call => call.args.kind == kind and call.result == true)
 }
 
-pub fn Translator.new(rules: SignalTable) -> Translator { Translator { rules } }
+spec fn count_reloads(rows: [Row]) -> Int {
+  Service.signal.calls.count(call => is_reload_signal(rows, call.args.kind) and call.result == true)
+}
+
+pub fn Translator.new(rules: SignalTable) -> Translator {
+  claim result.state is :starting and result.ledger.size() == 0 and identical(result.rules, rules)
+  claim result.stop_requested_at is none and not result.was_killed and not result.has_ended
+
+  Translator { rules }
+}
 
 // Takes in one signal. Call `advance` once all that has happened so far has been taken in.
 pub fn Translator.receive(edit self, signal: Signal, now: Duration) {
@@ -86,6 +100,14 @@ pub fn Translator.receive(edit self, signal: Signal, now: Duration) {
   claim before Service.signal(sent) { cell is some(:deliver(asked)) and sent == asked.signal() }
   claim Service.signal.calls.size
     == if cell is some(:deliver(:send(_) | :stop(_))) and not @has_ended { 1 } else { 0 }
+
+  // Only a stop that was really sent changes the state.
+  claim @state
+    == if cell is some(:deliver(:stop(_))) and Service.signal returned true {
+      :stopping
+    } else {
+      old @state
+    }
 
   // The signal is in the ledger as it came, under the next number.
   spec observed = Arrival { signal, at: now, state: old @state }
@@ -203,6 +225,8 @@ fn Translator.deliver(edit self, delivery: Delivery, now: Duration) -> Outcome {
     @state is :ready and delivery is :reload(_)
   }
 
+  proved require if delivery is :reload(_) { @state is :ready }
+
   claim if delivery is :reload(_) and result is :delivered(_, _) { @state is :reloading }
 
   if not Service.signal(delivery.signal()) { return :dropped(:not_sent) }
@@ -219,7 +243,18 @@ fn Translator.deliver(edit self, delivery: Delivery, now: Duration) -> Outcome {
 // Takes in a line of output, given as the positions in the table of the phrases that it contains,
 // in order. This releases nothing, since the next line may already say that it's no longer safe.
 pub fn Translator.hear(edit self, found: [Size]) {
+  require found.all(index => index < @rules.phrases.size)
+
   claim identical(self, Translator { ..old self, state: @state })
+
+  // The state changes by the first of these phrases that leads out of it, and otherwise stays.
+  claim if found.all(index => @rules.phrases[index].from != old @state) { @state == old @state }
+  claim every at, index in found {
+    if @rules.phrases[index].from == old @state
+        and found[..at].all(earlier => @rules.phrases[earlier].from != old @state) {
+      @state == @rules.phrases[index].to
+    }
+  }
 
   if found.first_where(index => @rules.phrases[index].from == @state) is some(index) {
     @state = @rules.phrases[index].to
@@ -275,6 +310,19 @@ pub fn Translator.advance(edit self, now: Duration, is_behind: Bool) {
   claim if old @state is :starting | :reloading and not is_wait_over {
     Service.signal never called and identical(@ledger, old @ledger)
   }
+
+  // A stop or a reload that was really sent changes the state, and nothing else does.
+  claim @state
+    == if @stop_requested_at is not none and Service.signal returned true {
+      :stopping
+    } else if count_reloads((old @rules).rows) > 0 {
+      :reloading
+    } else {
+      old @state
+    }
+
+  // A reload is the last thing to be sent, so there's never a second one on top of it.
+  claim before Service.signal(_) { count_reloads((old @rules).rows) == 0 }
 
   // A service is killed when it outlasts the stop limit, and never sooner.
   claim (Service.kill called)
@@ -359,6 +407,7 @@ pub fn Translator.end(edit self) {
   }
 
   claim @stop_requested_at == old @stop_requested_at and @was_killed == old @was_killed
+  claim @state == old @state
 
   @ledger.drop_held(:service_ended)
   @has_ended = true
