@@ -8,6 +8,8 @@ pub type State = starting | ready | reloading | stopping
 pub type Delivery = send(Signal) | reload(Signal) | stop(Signal)
 
 pub fn Delivery.signal(self) -> Signal {
+  claim self == :send(result) or self == :reload(result) or self == :stop(result)
+
   match self {
     :send(signal) | :reload(signal) | :stop(signal) => signal
   }
@@ -29,6 +31,9 @@ pub data Row {
 }
 
 pub fn Row.action(self, state: State) -> Action {
+  // The states are declared in the order of the table's columns.
+  claim result == [@starting, @ready, @reloading, @stopping][Int(state)]
+
   match state {
     :starting => @starting
     :ready => @ready
@@ -39,10 +44,16 @@ pub fn Row.action(self, state: State) -> Action {
 
 // A signal that stops a ready service is a stop request in every state, even where it's held.
 pub fn Row.requests_stop(self, state: State) -> Bool {
+  claim result == any kind: Signal {
+    @ready == :deliver(:stop(kind)) or @action(state) == :deliver(:stop(kind))
+  }
+
   @ready is :deliver(:stop(_)) or @action(state) is :deliver(:stop(_))
 }
 
 pub fn is_reload_signal(rows: [Row], signal: Signal) -> Bool {
+  claim result == any row in rows { row.ready is :deliver(:reload(kind)) and kind == signal }
+
   rows.any(row => row.ready == :deliver(:reload(signal)))
 }
 
@@ -183,6 +194,12 @@ pub type SignalTable {
   claim @phrases.any(phrase => phrase.from is :starting and phrase.to is :ready)
   claim @stop_wait < @stop_limit
 
+  // A service that can be reloading has a way back, so what's held for it isn't held for good.
+  claim if @rows.any(row => row.ready is :deliver(:reload(_)))
+      or @phrases.any(phrase => phrase.to is :reloading) {
+        @phrases.any(phrase => phrase.from is :reloading and phrase.to is :ready)
+      }
+
 // What the check has to guarantee of a row, said without the rules that it goes by.
 pub spec fn is_safe(rows: [Row], row: Row) -> Bool {
   is_safe_when(rows, row, :starting)
@@ -220,6 +237,15 @@ pub fn Draft.checked(self) -> SignalTable {
       and (@stop_wait is none or @stop_wait == result.stop_wait)
   }
 
+  // No stop is held for a time that the operator didn't give.
+  claim if succeeds and @stop_wait is none {
+    every row in @rows {
+      if row.ready is :deliver(:stop(_)) {
+        row.starting is not :hold and row.reloading is not :hold
+      }
+    }
+  }
+
   gaps = @row_gaps() + @phrase_gaps() + @limit_gaps()
   if not gaps.is_empty() { fail Gaps { all: gaps } }
 
@@ -232,5 +258,10 @@ pub fn Draft.checked(self) -> SignalTable {
 }
 
 pub fn SignalTable.row(self, signal: Signal) -> Row? {
+  claim match result {
+    some(found) => found.signal == signal and @rows.has(found)
+    none => @rows.all(row => row.signal != signal)
+  }
+
   @rows.first_where(row => row.signal == signal)
 }

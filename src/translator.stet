@@ -203,6 +203,16 @@ fn Translator.hold(edit self, arrival: Arrival, row: Row) {
   proved require if row.ready is :deliver(:stop(_)) { @stop_requested_at is not none }
   proved require row.ready is :deliver(wanted) and asked_for(@rules, arrival) == wanted
 
+  // A signal only merges into a held one that will do its job.
+  claim if @ledger.settled.size > (old @ledger.settled).size
+      and @ledger.settled.last()?.outcome is some(:merged(:held(number))) {
+    any held in @ledger.held {
+      held.number == number
+        and (row.ready == :deliver(held.delivery)
+          or (held.delivery is :stop(_) and row.ready is :deliver(:stop(_))))
+    }
+  }
+
   :deliver(delivery) = row.ready else panic("a table only holds what its ready column delivers")
 
   if @stop_requested_at is not none and delivery is not :stop(_) {
