@@ -30,8 +30,19 @@ pub data Report {
 
 // Each line begins with the wrapper's name, since it may share a stream with the service's lines.
 pub fn Report.text(self) -> Text {
-  var text = "sigtrans: closing log of the run that began at {@began}\n"
-  for entry in @entries { text.add("sigtrans: {describe_entry(entry)}\n") }
+  // After its heading, the log has a line for each entry, in order.
+  claim result.bytes.starts_with(
+    heading(@began).bytes + @entries.flat_map(entry => line_for(entry).bytes)
+  )
+
+  var text = heading(@began)
+  for at, entry in @entries {
+    invariant text.bytes
+      == heading(@began).bytes + @entries[..at].flat_map(done => line_for(done).bytes)
+
+    text.add(line_for(entry))
+  }
+
   text.add("sigtrans: {describe_totals(@entries)}\n")
   if @reached_stop_limit { text.add("sigtrans: the stop limit ran out\n") }
   if @killed_leftovers {
@@ -46,13 +57,24 @@ pub fn Report.text(self) -> Text {
   text
 }
 
-fn describe_entry(entry: Entry) -> Text {
+fn heading(began: Moment) -> Text { "sigtrans: closing log of the run that began at {began}\n" }
+
+fn line_for(entry: Entry) -> Text {
+  claim result.starts_with("sigtrans: #{entry.number} {signals.name(entry.arrival.signal)} at ")
+  claim result.ends_with(": {describe_outcome(entry.outcome)}\n")
+
   arrival = entry.arrival
-  "#{entry.number} {signals.name(arrival.signal)} at {seconds(arrival.at)} while {arrival.state}: "
-    + describe_outcome(entry.outcome)
+  "sigtrans: #{entry.number} {signals.name(arrival.signal)} at {seconds(arrival.at)} "
+    + "while {arrival.state}: {describe_outcome(entry.outcome)}\n"
 }
 
 fn describe_outcome(outcome: Outcome) -> Text {
+  claim match outcome {
+    :delivered(signal, _) => result.starts_with("delivered as {signals.name(signal)} at ")
+    :merged(_) => result.starts_with("merged ")
+    :dropped(_) => result.starts_with("dropped ")
+  }
+
   match outcome {
     :delivered(signal, at) => "delivered as {signals.name(signal)} at {seconds(at)}"
     :merged(:held(number)) => "merged into #{number}"

@@ -3,14 +3,28 @@
 //
 // Stands in front of a service, and translates the signals that it's sent according to its state.
 import cli
+import exec
 import io
 import system
 import tasks
+import unix { ProcessControl }
 import ./inbox
 import ./outlet { Outlet }
+import ./process
 import ./signal_table { SignalTable }
 import ./supervisor { Finished }
 import ./table_file { BadTable }
+import ./translator
+
+// Nothing is started unless a table has passed the check.
+claim before process.start { signal_table.Draft.checked returned _ }
+claim never uses exec.start except [process.start]
+
+// The service is only ever signaled or killed by the translator, whose claims say when.
+claim never uses ProcessControl.signal except [process.Target.signal]
+claim never uses Exec.signal except [process.Target.kill]
+claim never uses translator.Service.signal except [translator.Translator.deliver]
+claim never uses translator.Service.kill except [translator.Translator.advance]
 
 // Translates, holds, merges or drops a service's signals according to its state.
 type Sigtrans =

@@ -69,6 +69,11 @@ pub Target is Service {
   // This doesn't use Exec.signal, which reaches a tree through the process that tracks it. That
   // turns a real-time signal into another one (RTMIN+3 arrives as TRAP).
   fn signal(self, kind: Signal) -> Bool {
+    // It's sent as it is, once, to one process, and only counts if the system took it.
+    claim before ProcessControl.signal(target, sent) { sent == kind and target > 1 }
+    claim ProcessControl.signal.calls.size <= 1
+    claim result == (ProcessControl.signal returned :done)
+
     child = @child else return false
     pid = Exec.pid(child)
     pid > 1 and not Exec.has_ended(child) and ProcessControl.signal(pid, kind) is :done
@@ -76,6 +81,10 @@ pub Target is Service {
 
   // If this fails, the service isn't seen to end, and the closing log says so.
   fn kill(self) {
+    claim if @child is not none {
+      any Exec.signal(_, sent, to_all) returned _ { sent is :kill and to_all }
+    }
+
     if @child is some(child) { _ = Exec.signal(child, :kill, true) }
   }
 }

@@ -64,6 +64,23 @@ pub fn run(
 fn Supervisor.now(self) -> Duration { Clock.monotonic() - @began }
 
 fn Supervisor.watch(edit self, service: Process, edit relay: Relay, edit signals: Inbox) {
+  // Each round takes the signals, then reads the output, and only then acts, once.
+  claim before Relay.listen { Inbox.take_all.calls.size == Relay.listen.calls.size + 1 }
+  claim before Translator.receive { Inbox.take_all.calls.size == Relay.listen.calls.size }
+  claim before Translator.advance(_, _, is_behind) {
+    Relay.listen.calls.size == Translator.advance.calls.size + 1
+      and last Relay.is_behind returned answer
+      and answer == is_behind
+  }
+
+  // A slow reader never keeps it from reading on when a signal has arrived.
+  claim before Relay.listen(_, is_urgent) {
+    is_urgent or (last Inbox.take_all returned arrived and arrived.is_empty())
+  }
+
+  // The ledger gains as many signals as were taken.
+  claim @translator.ledger.size() == (old @translator).ledger.size() + count_taken()
+
   while not @is_finished(relay) {
     @wait(service, relay, edit signals)
 
@@ -83,6 +100,8 @@ fn Supervisor.watch(edit self, service: Process, edit relay: Relay, edit signals
     @translator.advance(@now(), is_behind: relay.is_behind())
   }
 }
+
+spec fn count_taken() -> Int { Inbox.take_all.calls.sum(call => call.result?.size else 0) }
 
 fn Supervisor.is_holding(self) -> Bool { not @translator.ledger.held.is_empty() }
 
@@ -128,6 +147,12 @@ fn Supervisor.wait(self, service: Process, relay: Relay, edit signals: Inbox) {
 fn idle() { _ = tasks.sleep(forever) }
 
 fn Supervisor.receive_all(edit self, arrived: [Signal]) {
+  claim before Translator.receive(_, signal, _) {
+    arrived.get(Translator.receive.calls.size) == signal
+  }
+
+  claim @translator.ledger.size() == (old @translator).ledger.size() + arrived.size
+
   for signal in arrived { @translator.receive(signal, @now()) }
 }
 
@@ -135,6 +160,7 @@ fn Supervisor.close(edit self, edit signals: Inbox, exit: Exit, lost_output: Boo
   // The report has every signal in the ledger.
   claim @translator.ledger.held.is_empty()
   claim is_permutation(result.report.entries, @translator.ledger.settled)
+  claim result.report.entries.size == (old @translator).ledger.size() + count_taken()
 
   @translator.end()
   @receive_all(signals.take_all())
