@@ -1,0 +1,295 @@
+// Compares the check and the translator with a plain reading of README.md and NOTES.md, for tables
+// of any shape. The model uses none of their logic, so don't have it call theirs.
+import random
+import ./ledger { DropReason, Outcome }
+import ./signal_table { Action, Delivery, Draft, Phrase, Row, State }
+import ./signals { Signal }
+import ./translator { Service, Translator }
+
+const stop_wait = 2s
+const stop_limit = 4s
+
+// There are two of each kind of delivery, so that held signals may or may not be for the same
+// thing.
+const reloads: List<Action> = [:deliver(:reload(:hup)), :deliver(:reload(:rt1))]
+const stops: List<Action> = [:deliver(:stop(:winch)), :deliver(:stop(:quit))]
+const sends: List<Action> = [:deliver(:send(:alrm)), :deliver(:send(:winch))]
+const when_ready: List<Action> = reloads + stops + sends + [:drop]
+
+// The actions that README.md allows in one of the other columns, given the ready column.
+fn allowed(ready: Action, state: State) -> List<Action> {
+  holds: List<Action> = if ready is :drop or state is :stopping { [] } else { [:hold] }
+  if stops.has(ready) and state is not :stopping { return holds + stops }
+
+  can_merge = if state is :stopping {
+    stops.has(ready)
+  } else {
+    state is :reloading and reloads.has(ready)
+  }
+
+  merges: List<Action> = if can_merge { [:merge] } else { [] }
+  holds + merges + [:drop] + sends + stops
+}
+
+// Every change of state that a phrase can mark. The first two are the ones that a table needs.
+const changes: List<(State, State)> = [
+  (:starting, :ready),
+  (:reloading, :ready),
+  (:ready, :reloading),
+  (:ready, :starting),
+  (:reloading, :starting),
+  (:starting, :reloading),
+  (:starting, :stopping),
+  (:ready, :stopping),
+  (:reloading, :stopping),
+]
+
+fn draft_with(rows: List<Row>) -> Draft {
+  phrases = changes.map(((from, to)) => Phrase { from, to, text: "{from} to {to}" })
+  Draft { rows, phrases, stop_wait, stop_limit }
+}
+
+test "the check accepts just the rows that the README allows" {
+  halt = stops[0]
+  others = [Signal.hup, :int, :term].map(signal => {
+    Row { signal, starting: halt, ready: halt, reloading: halt, stopping: halt }
+  })
+
+  actions = when_ready + [:hold, :merge]
+  ready = each(actions)
+  for starting in actions {
+    for reloading in actions {
+      for stopping in actions {
+        draft = draft_with(others + [Row { signal: :usr1, starting, ready, reloading, stopping }])
+        is_accepted = {
+          _ = draft.checked()
+          true
+        } catch _ {
+          false
+        }
+
+        expect is_accepted
+          == (when_ready.has(ready)
+            and allowed(ready, :starting).has(starting)
+            and allowed(ready, :reloading).has(reloading)
+            and allowed(ready, :stopping).has(stopping))
+      }
+    }
+  }
+}
+
+const listed: List<Signal> = [:term, :hup, :int, :usr1, :usr2]
+
+// Favors the early choices, which are those that keep a service going and its signals held.
+fn pick<T: Copy>(edit rng: random.Rng, choices: [T]) -> T {
+  choices[min(rng.below(choices.size), rng.below(choices.size))]
+}
+
+fn random_rows(edit rng: random.Rng) -> List<Row> {
+  listed.map(signal => {
+    ready = pick(edit rng, if signal is :term { stops } else { reloads + sends + stops + [:drop] })
+    Row {
+      signal,
+      starting: pick(edit rng, allowed(ready, :starting)),
+      ready,
+      reloading: pick(edit rng, allowed(ready, :reloading)),
+      stopping: pick(edit rng, allowed(ready, :stopping)),
+    }
+  })
+}
+
+// A signal that's still held has no outcome.
+type Request { wanted: Delivery? = none, outcome: Outcome? = none }
+
+type Model {
+  rows: List<Row>,
+  state: State = :starting,
+  now: Duration = 0s,
+  first_stop: Duration? = none,
+  requests: List<Request> = [],
+  sent: List<Signal> = [],
+  is_killed: Bool = false,
+  has_ended: Bool = false,
+  refuses: Bool = false,
+  is_behind: Bool = false,
+}
+
+fn Model.send(edit self, delivery: Delivery) -> Outcome {
+  if @refuses { return :dropped(:not_sent) }
+  (signal, state) = match delivery {
+    :send(signal) => (signal, @state)
+    :reload(signal) => (signal, State.reloading)
+    :stop(signal) => (signal, State.stopping)
+  }
+
+  @sent.push(signal)
+  @state = state
+  :delivered(signal, @now)
+}
+
+fn Model.drop_held(edit self, reason: DropReason) {
+  for edit request in @requests { request.outcome = request.outcome else :dropped(reason) }
+}
+
+fn Model.decide(edit self, signal: Signal) -> Request {
+  row = @rows.first_where(row => row.signal == signal)
+    else return Request { outcome: :dropped(:unlisted) }
+  cell = [row.starting, row.ready, row.reloading, row.stopping][Int(@state)]
+  if @first_stop is none and (stops.has(row.ready) or stops.has(cell)) {
+    @first_stop = @now
+    @drop_held(:canceled_by_stop)
+  }
+
+  if @has_ended { return Request { outcome: :dropped(:service_ended) } }
+  match cell {
+    :drop => Request { outcome: :dropped(:by_table) }
+    :merge if @state is :stopping => Request { outcome: :merged(:stop_under_way) }
+    :merge => Request { outcome: :merged(:reload_under_way) }
+    :deliver(delivery) if not reloads.has(cell) => Request { outcome: @send(delivery) }
+    else => @hold(row.ready)
+  }
+}
+
+fn Model.hold(self, ready: Action) -> Request {
+  :deliver(wanted) = ready else panic("only what's delivered is held")
+  if @first_stop is not none and not stops.has(ready) {
+    return Request { outcome: :dropped(:canceled_by_stop) }
+  }
+
+  earlier = @requests.find_where(other => {
+    other.outcome is none and (stops.has(ready) or other.wanted == wanted)
+  })
+
+  if earlier is some(at) { Request { outcome: :merged(:held(at + 1)) } } else { Request { wanted } }
+}
+
+fn Model.hear(edit self, line: [Size]) {
+  for index, (from, to) in changes {
+    if line.has(index) and from == @state {
+      @state = to
+      return
+    }
+  }
+}
+
+fn Model.has_waited(self, limit: Duration) -> Bool {
+  @first_stop is some(at) and @now - at >= limit
+}
+
+fn Model.release(edit self) {
+  for at in 0..@requests.size {
+    Request { wanted: some(wanted), outcome: none } = @requests[at] else continue
+    if @state is :stopping {
+      @requests[at].outcome = if wanted is :stop(_) {
+        :merged(:stop_under_way)
+      } else {
+        :dropped(:service_stopping)
+      }
+    } else if @has_waited(stop_wait)
+        or (@state is :ready and not (@is_behind and wanted is :reload(_))) {
+      outcome = @send(wanted)
+      @requests[at].outcome = outcome
+    } else {
+      break
+    }
+  }
+
+  if @has_waited(stop_limit) and not @has_ended { @is_killed = true }
+}
+
+type Recorder { got: List<Signal> = [], kills: Int = 0, refuses: Bool = false }
+
+Recorder is Service {
+  fn signal(edit self, kind: Signal) -> Bool {
+    if not @refuses { @got.push(kind) }
+    not @refuses
+  }
+
+  fn kill(edit self) { @kills += 1 }
+}
+
+// Plays one long history on both, and returns the translator as it ended.
+fn play(seed: Int) -> Translator {
+  var rng = random.new(seed)
+  rows = random_rows(edit rng)
+  var wrapper = Translator.new(draft_with(rows).checked()), model = Model { rows }
+  var recorder = Recorder {}
+
+  with Service = edit recorder {
+    for _ in 0..60 {
+      match rng.below(100) {
+        0..=34 => {
+          signal = pick(edit rng, (listed + [:pwr]).filter(kind => kind != :term) + [:term])
+          request = model.decide(signal)
+          model.requests.push(request)
+          wrapper.receive(signal, model.now)
+        }
+        35..=59 => {
+          var line = List<Size>()
+          for index in 0..changes.size {
+            if rng.below(if index < 2 { 2 } else if index < 6 { 6 } else { 40 }) == 0 {
+              line.push(index)
+            }
+          }
+
+          model.hear(line)
+          wrapper.hear(line)
+        }
+        60..=94 => {
+          model.is_behind = rng.below(5) == 0
+          model.release()
+          wrapper.advance(model.now, model.is_behind)
+
+          // The model looks at the time every second, and the real loop only at its deadline.
+          for _ in 0..rng.below(3) {
+            model.now += 1s
+            model.release()
+            if wrapper.next_deadline() is some(deadline) and deadline <= model.now {
+              wrapper.advance(model.now, model.is_behind)
+            }
+          }
+        }
+        95..=98 => {
+          model.refuses = not model.refuses
+          Service.refuses = model.refuses
+        }
+        else => {
+          model.drop_held(:service_ended)
+          model.has_ended = true
+          wrapper.end()
+        }
+      }
+
+      expect wrapper.state == model.state and Service.got == model.sent
+      expect Service.kills == if model.is_killed { 1 } else { 0 }
+    }
+  }
+
+  wrapper.end()
+  model.drop_held(:service_ended)
+  expect wrapper.ledger.entries().map(entry => some(entry.outcome))
+    == model.requests.map(request => request.outcome)
+  wrapper
+}
+
+test "any history on any table goes as the model says" (seed: Int) { _ = play(seed) }
+
+test "the histories reach every outcome, and a stop that's sent while stopping" {
+  var outcomes = List<Outcome>(), has_second_stop = false
+  for seed in 0..500 {
+    wrapper = play(seed)
+    for entry in wrapper.ledger.entries() {
+      outcomes.push(entry.outcome)
+      if entry.arrival.state is :stopping and entry.outcome is :delivered(:quit, _) {
+        has_second_stop = true
+      }
+    }
+  }
+
+  expect has_second_stop and DropReason.all.all(reason => outcomes.has(:dropped(reason)))
+  expect outcomes.has(:merged(:reload_under_way)) and outcomes.has(:merged(:stop_under_way))
+  expect outcomes.any(outcome => outcome is :merged(:held(_)))
+  expect [Signal.hup, :rt1].all(
+    kind => outcomes.any(outcome => outcome is :delivered(sent, _) and sent == kind)
+  )
+}
