@@ -32,6 +32,8 @@ test "the log has a line for each signal, the totals and the ending" {
     """
 }
 
+expect describe_outcome(:merged(:reload_under_way)) == "merged into the reload under way"
+expect describe_ending(:unconfirmed) == "was sent KILL, but wasn't seen to end"
 expect describe_ending(:signaled(32)) == "was ended by signal 32"
 expect Ending.exited(255).exit_code() == 255 and Ending.signaled(15).exit_code() == 143
 expect Ending.unconfirmed.exit_code() == 137

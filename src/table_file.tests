@@ -63,6 +63,12 @@ test "mistakes in a limit" {
     == ["line 12: stop-limit needs a length of time above zero, such as 500ms or 30s"]
 }
 
+test "a gap is named in the operator's words" {
+  expect problem_with("USR2 | reload HUP | drop | drop | drop")
+    == "USR2 when starting: a reload is only safe when ready, so hold it"
+  expect problems_in(example.replace("10s", "5s")) == ["stop-wait has to be less than stop-limit"]
+}
+
 test "every bad line is reported, and gaps only once there are none" {
   expect problems_in("what\n\nHUP | drop") == [
     "line 1: expected a row, a phrase in quotes, stop-wait or stop-limit",
