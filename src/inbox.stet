@@ -26,18 +26,29 @@ pub fn Inbox.wait(edit self) {
   if first is some(signal) { @unread.push(signal) }
 }
 
+// Returns whether there's a signal to take, without waiting.
+pub fn Inbox.has_any(edit self) -> Bool {
+  claim @unread.starts_with(old @unread) and result == not @unread.is_empty()
+
+  @collect()
+  not @unread.is_empty()
+}
+
 // Returns the signals that have arrived, without waiting.
 pub fn Inbox.take_all(edit self) -> List<Signal> {
-  var arrived = replace(edit @unread, [])
+  claim result.starts_with(old @unread) and @unread.is_empty()
 
+  @collect()
+  replace(edit @unread, [])
+}
+
+fn Inbox.collect(edit self) {
   // The queue has each kind at most once, so this many reads reach all that were waiting. Reading
   // until it's empty would let a flood of signals hold up a stop.
-  for _ in queued_signals { arrived.push(@queue.next(wait: 0s) else break) }
+  for _ in queued_signals { @unread.push(@queue.next(wait: 0s) else break) }
 
   if Reload.wait(-1) is :again(total) {
-    for _ in @hangups_taken..total { arrived.push(:hup) }
+    for _ in @hangups_taken..total { @unread.push(:hup) }
     @hangups_taken = total
   }
-
-  arrived
 }

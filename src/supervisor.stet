@@ -64,18 +64,21 @@ pub fn run(
 fn Supervisor.now(self) -> Duration { Clock.monotonic() - @began }
 
 fn Supervisor.watch(edit self, service: Process, edit relay: Relay, edit signals: Inbox) {
-  // Each round takes the signals, then reads the output, and only then acts, once.
-  claim before Relay.listen { Inbox.take_all.calls.size == Relay.listen.calls.size + 1 }
-  claim before Translator.receive { Inbox.take_all.calls.size == Relay.listen.calls.size }
+  // A round reads the output, then takes the signals if it has any to decide on, and then acts.
+  claim before Inbox.take_all {
+    Relay.listen.calls.size == Translator.advance.calls.size + 1
+      and last Relay.listen(_, is_urgent) returned _
+      and is_urgent
+  }
+
+  claim before Translator.advance {
+    Inbox.take_all.calls.size == Supervisor.has_signals.calls.count(call => call.result == true)
+  }
+
   claim before Translator.advance(_, _, is_behind) {
     Relay.listen.calls.size == Translator.advance.calls.size + 1
       and last Relay.is_behind returned answer
       and answer == is_behind
-  }
-
-  // A slow reader never keeps it from reading on when a signal has arrived.
-  claim before Relay.listen(_, is_urgent) {
-    is_urgent or (last Inbox.take_all returned arrived and arrived.is_empty())
   }
 
   // The ledger gains as many signals as were taken.
@@ -84,24 +87,29 @@ fn Supervisor.watch(edit self, service: Process, edit relay: Relay, edit signals
   while not @is_finished(relay) {
     @wait(service, relay, edit signals)
 
-    // The output is read after the signals are taken, so that each meets the state that the service
-    // had announced by then. Everything is taken in before a held signal is released.
-    arrived = signals.take_all()
-    for line in relay.listen(is_urgent: @is_holding() or not arrived.is_empty()) {
-      @translator.hear(line)
-    }
-
+    // Everything that has happened is taken in before a held signal is released. Signals come last,
+    // so that a stop which was sent before the ready phrase still cancels a held reload.
+    has_signals = @has_signals(edit signals)
+    for line in relay.listen(is_urgent: has_signals) { @translator.hear(line) }
     if @exit is none and service.exit() is some(exit) {
       @exit = exit
       @translator.end()
     }
 
-    @receive_all(arrived)
+    // Otherwise the output may not have been read, so one that has just come waits for a round.
+    if has_signals { @receive_all(signals.take_all()) }
     @translator.advance(@now(), is_behind: relay.is_behind())
   }
 }
 
 spec fn count_taken() -> Int { Inbox.take_all.calls.sum(call => call.result?.size else 0) }
+
+// Whether any signal is held, or is waiting to be taken.
+fn Supervisor.has_signals(self, edit signals: Inbox) -> Bool {
+  claim if not @translator.ledger.held.is_empty() { result }
+
+  @is_holding() or signals.has_any()
+}
 
 fn Supervisor.is_holding(self) -> Bool { not @translator.ledger.held.is_empty() }
 

@@ -235,6 +235,19 @@ serve()"""
         assert got() == [signal.SIGUSR1]
 
 
+def test_a_stop_that_is_sent_while_output_is_read_still_cancels_a_held_reload():
+    # The service itself asks for the stop, just before it's ready, and amid lines that are slow to scan.
+    code = """
+pause()
+os.write(1, b"\\n" * 300_000); os.kill(int(open("go").read()), signal.SIGTERM); serve()"""
+    with wrapper(code) as process:
+        process.send_signal(signal.SIGHUP)
+        with open("go.new", "w") as go:
+            print(process.pid, file=go)
+        os.rename("go.new", "go")
+        assert process.wait(20) == 0 and got() == [STOP]
+
+
 def test_a_stalled_pipe_does_not_hold_up_a_stop():
     with wrapper("while True: print('x' * 1000)", stdout=subprocess.PIPE) as process:
         expect_kill_at_limit(process, 137, leaves_after=GRACE)
