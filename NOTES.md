@@ -39,8 +39,8 @@
   unchanged, though lines of one may overtake those of the other.
 - A reader that's 256 KiB behind holds up the service, but no signal or limit. When a signal arrives
   or is held, or the other stream has a phrase, the wrapper reads on, and keeps up to about 16 MiB of
-  each stream. The exception is a standard error that the system won't let the wrapper write without
-  blocking.
+  each stream. The exceptions are a reload beyond that (see above), and a standard error that the
+  system won't let the wrapper write without blocking.
 - The wrapper waits at most 2 s past the stop limit for its output to be read, and 2 s more for the
   log. If no stop was requested, it waits for the output without a limit, and for the log as long as
   the stop limit and 2 s.
