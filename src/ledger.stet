@@ -39,6 +39,9 @@ pub type Ledger {
       == if 1 <= number <= @held.size + @settled.size { 1 } else { 0 }
   }
 
+  // However many requests there are for something, it's held once.
+  claim every one in @held { @held.count(other => other.delivery == one.delivery) == 1 }
+
 pub fn Ledger.new() -> Ledger { Ledger {} }
 
 pub fn Ledger.size(self) -> Int { @held.size + @settled.size }
@@ -49,6 +52,8 @@ pub fn Ledger.record(edit self, arrival: Arrival, outcome: Outcome) {
 }
 
 pub fn Ledger.hold(edit self, arrival: Arrival, delivery: Delivery) {
+  proved require @held.all(other => other.delivery != delivery)
+
   @held.push(Held { number: @size() + 1, arrival, delivery })
 }
 

@@ -32,11 +32,6 @@ pub type Translator {
   // A service only stops once, so there's never a second held stop.
   claim if @stop_requested_at is not none { @ledger.held.size <= 1 }
 
-  // However many requests there are for something, it's held once.
-  claim every held in @ledger.held {
-    @ledger.held.count(other => other.delivery == held.delivery) == 1
-  }
-
   // Nothing is left held, and so missing from the closing log, once the service has ended.
   claim if @has_ended { @ledger.held.is_empty() }
 
