@@ -1,7 +1,6 @@
 #!/usr/bin/env python3
 """Tests the built program, $PROGRAM, against what only a real system does: stalled readers,
 terminals, floods and stray processes. It starts in an empty folder."""
-import contextlib
 import fcntl
 import os
 import pty
@@ -12,109 +11,10 @@ import subprocess
 import sys
 import time
 
-STOP_LIMIT = 2
-SLACK = 3  # for a busy machine
-GRACE = 2
-
-TABLE = f"""
-HUP     | hold          | reload USR1   | hold          | drop
-TERM    | hold          | stop RTMIN+3  | hold          | merge
-INT     | stop RTMIN+3  | stop RTMIN+3  | stop RTMIN+3  | merge
-RTMIN+5 | drop          | send RTMAX    | send RTMAX    | drop
-starting  -> ready "is ready"
-reloading -> ready "is ready"
-ready -> reloading "rereading"
-stop-wait 1s
-stop-limit {STOP_LIMIT}s
-"""
-
-# Writes the number of each signal that it gets to the file `got`, and then runs a test's code.
-SERVICE = """
-import fcntl, os, signal, subprocess, sys, termios, time
-everything = signal.valid_signals()
-signal.pthread_sigmask(signal.SIG_BLOCK, everything)
-got = open("got", "w", buffering=1)
-
-def serve(obeys=True):
-    print("service is ready", flush=True)
-    while True:
-        number = signal.sigwaitinfo(everything).si_signo
-        print(number, file=got)
-        if number == signal.SIGUSR1: print("service is ready", flush=True)
-        if number == signal.SIGRTMIN + 3 and obeys: sys.exit(0)
-
-# Prints until the wrapper has stopped reading, and leaves its pipe with room for a phrase.
-def stall(stream=1):
-    def unread(): return int.from_bytes(fcntl.ioctl(stream, termios.FIONREAD, bytes(4)), sys.byteorder)
-    while True:
-        os.write(stream, b"x" * 16383 + b"\\n")
-        deadline = time.monotonic() + 1
-        while unread():
-            if time.monotonic() > deadline: return
-            time.sleep(0.001)
-
-# Tells the test that the service has got this far, and waits until it's told to go on.
-def pause():
-    open("paused", "w").close()
-    while not os.path.exists("go"): time.sleep(0.01)
-
-with open("pid.new", "w") as file: print(os.getpid(), file=file)
-os.rename("pid.new", "pid")
-"""
-
-STOP = signal.SIGRTMIN + 3
-
-
-def read(name):
-    with contextlib.suppress(FileNotFoundError), open(name, errors="replace") as file:
-        return file.read()
-    return ""
-
-
-def wait_until(is_true):
-    deadline = time.monotonic() + 20
-    while not is_true():
-        assert time.monotonic() < deadline, "waited for too long"
-        time.sleep(0.01)
-
-
-def is_running(pid):
-    with contextlib.suppress(ProcessLookupError):
-        return re.search(r"State:\s+[^Z\s]", read(f"/proc/{pid}/status")) is not None
-    return False
-
-
-def got():
-    return [int(line) for line in read("got").split()]
-
-
-@contextlib.contextmanager
-def wrapper(code, log=("--log", "log"), **options):
-    with open("table", "w") as table:
-        table.write(TABLE)
-    command = [os.environ["PROGRAM"], "run", "--table", "table", *log, sys.executable, "-c", SERVICE + code]
-    with open("out", "w") as out:
-        process = subprocess.Popen(command, **{"stdin": subprocess.DEVNULL, "stdout": out, **options})
-    try:
-        wait_until(lambda: read("pid"))
-        yield process
-    finally:
-        process.kill()
-        process.wait()
-
-
-def wait_until_ready():
-    # The wrapper hears a line before it passes that line on.
-    wait_until(lambda: "is ready" in read("out"))
-
-
-def expect_kill_at_limit(process, exit_code, leaves_after):
-    service = int(read("pid"))
-    began = time.monotonic()
-    process.terminate()
-    wait_until(lambda: not is_running(service))
-    assert STOP_LIMIT <= time.monotonic() - began < STOP_LIMIT + SLACK
-    assert process.wait(leaves_after + SLACK) == exit_code
+from harness import (
+    GRACE, SLACK, STOP, STOP_LIMIT, expect_kill_at_limit, got, is_running, read, run_tests, wait_until,
+    wait_until_ready, wrapper,
+)
 
 
 def test_real_time_signals_arrive_as_themselves():
@@ -329,10 +229,4 @@ def test_nothing_outlives_a_killed_wrapper():
     wait_until(lambda: not is_running(got()[0]) and not is_running(int(read("pid"))))
 
 
-top = os.getcwd()
-for name, test in list(globals().items()):
-    if name.startswith("test_") and all(word in name for word in sys.argv[1:]):
-        print(name, flush=True)
-        os.mkdir(f"{top}/{name}")
-        os.chdir(f"{top}/{name}")
-        test()
+run_tests(globals())
