@@ -86,6 +86,8 @@ def got():
 
 @contextlib.contextmanager
 def wrapper(code, log=("--log", "log"), **options):
+    with contextlib.suppress(FileNotFoundError):
+        os.remove("pid")
     with open("table", "w") as table:
         table.write(TABLE)
     command = [os.environ["PROGRAM"], "run", "--table", "table", *log, sys.executable, "-c", SERVICE + code]

@@ -1,8 +1,97 @@
 #!/usr/bin/env python3
 """Tests the built program, $PROGRAM, with each kind of place that its output and its log can go."""
+import contextlib
+import os
+import pty
+import socket
 import subprocess
+import time
+import tty
 
-from harness import GRACE, expect_kill_at_limit, run_tests, wrapper
+from harness import GRACE, SLACK, STOP_LIMIT, expect_kill_at_limit, run_tests, wait_until, wrapper
+
+
+# Each of these returns a stream's ends for reading and for writing.
+def pipe():
+    return os.pipe()
+
+
+def journal():
+    return [end.detach() for end in socket.socketpair()]
+
+
+def terminal():
+    master, other = pty.openpty()
+    tty.setraw(other)
+    return master, other
+
+
+def fill(stream):
+    """Leaves no room in a stream. A terminal makes a little more soon after it's first full."""
+    os.set_blocking(stream, False)
+    for _ in range(3):
+        with contextlib.suppress(BlockingIOError):
+            while True:
+                os.write(stream, b"x")
+        time.sleep(0.02)
+    os.set_blocking(stream, True)
+
+
+def read_to_end(stream, pause=0):
+    chunks = []
+    with contextlib.suppress(OSError):  # which is how a terminal ends
+        while chunk := os.read(stream, 4096):
+            chunks.append(chunk)
+            time.sleep(pause)
+    return b"".join(chunks)
+
+
+# The system can't open a socket by the name of its descriptor.
+LOG_PLACES = [
+    (kind, place)
+    for kind in (pipe, journal, terminal)
+    for place in ("default", "stderr", "stdout", "descriptor")
+    if (kind, place) != (journal, "descriptor")
+]
+
+
+def logging_to(stream, place):
+    """Returns the wrapper's options that send its log to a stream."""
+    return {
+        "default": {"log": (), "stderr": stream},
+        "stderr": {"log": ("--log", "/dev/stderr"), "stderr": stream},
+        "stdout": {"log": ("--log", "/dev/stdout"), "stdout": stream},
+        "descriptor": {"log": ("--log", f"/dev/fd/{stream}"), "pass_fds": [stream]},
+    }[place]
+
+
+def test_the_log_reaches_any_stream_that_is_read():
+    for kind, place in LOG_PLACES:
+        reader, stream = kind()
+        with wrapper("serve()", **logging_to(stream, place)) as process:
+            os.close(stream)
+            process.terminate()
+            assert read_to_end(reader).count(b"#1 TERM") == 1 and process.wait(20) == 0, (kind, place)
+
+
+def test_no_stalled_stream_for_the_log_holds_up_the_exit():
+    with contextlib.ExitStack() as running:
+        processes = {}
+        for kind, place in LOG_PLACES:
+            _, stream = kind()
+            fill(stream)
+            options = {"stderr": subprocess.PIPE, **logging_to(stream, place)}
+            processes[kind.__name__, place] = running.enter_context(wrapper("serve()", **options))
+
+        for process in processes.values():
+            process.terminate()
+        deadline = time.monotonic() + STOP_LIMIT + 2 * GRACE + SLACK
+        wait_until(lambda: time.monotonic() > deadline or all(each.poll() for each in processes.values()))
+
+        wrong = [case for case, process in processes.items() if process.poll() != 125]
+        assert not wrong, wrong
+        for process in processes.values():
+            assert process.stderr is None or b"#1 TERM" in process.stderr.read()
 
 
 def test_a_log_on_a_stalled_standard_output_does_not_hold_up_the_exit():
