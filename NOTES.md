@@ -47,3 +47,4 @@
 - If output is lost, the service runs on and the log says so. If that's because standard output failed,
   as on a full disk, an exit code of 0 becomes 101.
 - If the `--log` file can't be written in the end, the log goes to standard error, with exit code 125.
+  A file that's locked, or a stream such as /dev/stdout that isn't read, gets half of the log's time.

@@ -3,13 +3,14 @@
 //
 // Stands in front of a service, and translates the signals that it's sent according to its state.
 import cli
+import error
 import exec
 import io
 import system
 import tasks
 import unix { ProcessControl }
 import ./inbox
-import ./outlet { Outlet }
+import ./outlet { Outlet, Outlets }
 import ./process
 import ./signal_table { SignalTable }
 import ./supervisor { Finished }
@@ -82,20 +83,31 @@ fn can_log_to(file: cli.File, rules: cli.File) -> Bool {
 
 // Returns whether all of the log was written where it was meant to go. `patience` only limits
 // waiting for other programs, so that a long log or a slow disk doesn't lose the account.
-fn write_log(text: Str, file: cli.File?, error: Outlet, patience: Duration) -> Bool {
-  named = file else return write_within(patience, error, text)
+fn write_log(text: Str, file: cli.File?, outlets: Outlets, patience: Duration) -> Bool {
+  named = file else return write_within(patience, outlets.error, text)
 
-  io.append_lines(named.path(), text, wait: patience / 2) catch e {
-    _ = write_within(patience / 2, error, "sigtrans: {e}\n{text}")
+  add_to(named.path(), text, outlets, patience / 2) catch e {
+    _ = write_within(patience / 2, outlets.error, "sigtrans: {e}\n{text}")
     return false
   }
 
   true
 }
 
-fn write_within(patience: Duration, error: Outlet, text: Str) -> Bool {
+// io.append_lines would wait for a stream's reader without a limit, so it's only given files.
+fn add_to(path: Path, text: Str, outlets: Outlets, patience: Duration) {
+  if io.stat(path)?.kind is none | some(:file) {
+    io.append_lines(path, text, wait: patience)
+  } else if outlets.named(path) is some(own) {
+    if not write_within(patience, own, text) { fail error.other("the log's stream didn't take it") }
+  } else {
+    tasks.limit_waits(patience, () => exec.output_to(path, add => add(text)))
+  }
+}
+
+fn write_within(patience: Duration, to: Outlet, text: Str) -> Bool {
   lines = "\n{text}"  // This ends any line that the service left unfinished.
-  tasks.limit_waits(patience, () => error.write(lines))
+  tasks.limit_waits(patience, () => to.write(lines))
 }
 
 fn run(program: Setting, arguments: [Text], options: Run) -> u8 {
@@ -107,7 +119,7 @@ fn run(program: Setting, arguments: [Text], options: Run) -> u8 {
   inbox.open((edit signals) => {
     Finished { report, time_for_log } =
       supervisor.run(rules, program, arguments, outlets, edit signals)
-    is_logged = write_log(report.text(), options.log, outlets.error, time_for_log)
+    is_logged = write_log(report.text(), options.log, outlets, time_for_log)
     if is_logged { report.ending.exit_code() } else { lost_log_code }
   })
 }

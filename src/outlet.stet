@@ -21,6 +21,13 @@ fn open_one(which: exec.Stream) -> Outlet? {
   if Exec.standard_stream(which) is :ok(stream) { :stream(stream) } else { none }
 }
 
+// Returns the outlet that a path such as /dev/stdout leads to, if any.
+pub fn Outlets.named(self, path: Path) -> Outlet? {
+  if io.is_same_file(path, "/dev/stdout") { return @output }
+  if io.is_same_file(path, "/dev/stderr") { return @error }
+  none
+}
+
 // Returns whether all of the bytes were written.
 pub fn Outlet.write(self, bytes: [u8]) -> Bool {
   match self {
