@@ -85,7 +85,7 @@ def got():
 
 
 @contextlib.contextmanager
-def wrapper(code, log=("--log", "log"), **options):
+def launch(code, log=("--log", "log"), **options):
     with contextlib.suppress(FileNotFoundError):
         os.remove("pid")
     with open("table", "w") as table:
@@ -94,11 +94,18 @@ def wrapper(code, log=("--log", "log"), **options):
     with open("out", "w") as out:
         process = subprocess.Popen(command, **{"stdin": subprocess.DEVNULL, "stdout": out, **options})
     try:
-        wait_until(lambda: read("pid"))
         yield process
     finally:
         process.kill()
         process.wait()
+
+
+@contextlib.contextmanager
+def wrapper(code, **options):
+    """Launches the wrapper, and waits until its service is running."""
+    with launch(code, **options) as process:
+        wait_until(lambda: read("pid"))
+        yield process
 
 
 def wait_until_ready():

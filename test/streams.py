@@ -1,14 +1,18 @@
 #!/usr/bin/env python3
 """Tests the built program, $PROGRAM, with each kind of place that its output and its log can go."""
 import contextlib
+import fcntl
 import os
 import pty
+import signal
 import socket
 import subprocess
 import time
 import tty
 
-from harness import GRACE, SLACK, STOP_LIMIT, expect_kill_at_limit, run_tests, wait_until, wrapper
+from harness import (
+    GRACE, SLACK, STOP, STOP_LIMIT, expect_kill_at_limit, got, launch, read, run_tests, wait_until, wrapper,
+)
 
 
 # Each of these returns a stream's ends for reading and for writing.
@@ -100,6 +104,21 @@ def test_a_log_on_a_stalled_standard_output_does_not_hold_up_the_exit():
     with wrapper(code, log=("--log", "/dev/stdout"), **pipes) as process:
         expect_kill_at_limit(process, 125, leaves_after=2 * GRACE)
         assert b"#1 TERM" in process.stderr.read()
+
+
+def test_a_locked_log_file_neither_exposes_the_wrapper_to_signals_nor_delays_a_stop():
+    with open("log", "w") as log:
+        fcntl.flock(log, fcntl.LOCK_EX)
+        with launch("serve()") as process:
+            time.sleep(1)
+            process.send_signal(signal.SIGHUP)
+            wait_until(lambda: got() or process.poll())
+            assert process.poll() is None
+
+            process.terminate()
+            wait_until(lambda: got() == [signal.SIGUSR1, STOP])
+            log.close()
+            assert process.wait(20) == 0 and "2 received: 2 delivered" in read("log")
 
 
 run_tests(globals())
