@@ -9,7 +9,7 @@ import io
 import system
 import tasks
 import unix { ProcessControl }
-import ./inbox
+import ./inbox { Inbox }
 import ./outlet { Outlet, Outlets }
 import ./process
 import ./signal_table { SignalTable }
@@ -111,17 +111,23 @@ fn write_within(patience: Duration, to: Outlet, text: Str) -> Bool {
 }
 
 fn run(program: Setting, arguments: [Text], options: Run) -> u8 {
+  // Any signal could end the wrapper until it's caught, so only the table is read before that.
+  claim never uses files except [load_table, serve]
+  claim never uses exec.start except [serve]
+
   rules = load_table(options.rules) else return bad_setup_code
   if options.log is some(file) and not can_log_to(file, options.rules) { return bad_setup_code }
 
-  outlets = outlet.open()
+  inbox.open((edit signals) => serve(rules, program, arguments, options, edit signals))
+}
 
-  inbox.open((edit signals) => {
-    Finished { report, time_for_log } =
-      supervisor.run(rules, program, arguments, outlets, edit signals)
-    is_logged = write_log(report.text(), options.log, outlets, time_for_log)
-    if is_logged { report.ending.exit_code() } else { lost_log_code }
-  })
+// There's only an Inbox while signals are being caught.
+fn serve(rules: SignalTable, program: Setting, arguments: [Text], options: Run, edit signals: Inbox) -> u8 {
+  outlets = outlet.open()
+  Finished { report, time_for_log } =
+    supervisor.run(rules, program, arguments, outlets, edit signals)
+  is_logged = write_log(report.text(), options.log, outlets, time_for_log)
+  if is_logged { report.ending.exit_code() } else { lost_log_code }
 }
 
 fn main() -> u8 {
