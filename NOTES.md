@@ -34,6 +34,10 @@
   together may be logged in either order. Those that arrive while the log is written aren't observed.
 - CHLD, and signals that can't be caught (KILL, STOP, TTIN, TTOU, PIPE, URG, XFSZ and the faults), are
   never observed and can't have a row. HUP is observed even under nohup.
+- Signals are caught from when the table has been read. Until then they have their usual effect, so
+  Ctrl-C ends the wait for a table that comes through a pipe.
+- A `--log` that can't be written is refused before the service starts. A file that's locked, or a
+  pipe that has no reader yet, is accepted without a wait.
 - The log is kept in memory until the end, so memory grows with the number of signals.
 - The service gets the wrapper's input, unless that's a terminal. Its output and errors pass through
   unchanged, though lines of one may overtake those of the other.

@@ -11,7 +11,7 @@ const queued_signals: List<Signal> =
 pub type Inbox { queue: read SignalQueue, hangups_taken: Int = 0, unread: List<Signal> = [] }
 
 // While `body` runs, no signal that can be caught ends or suspends the wrapper.
-pub fn open<R: Owned>(body: fn(edit Inbox) -> R) -> R {
+pub fn open<R: Owned, E>(body: fn(edit Inbox) -> R fails E) -> R {
   _ = Reload.wait(-1)  // The first call begins to catch HUP.
   sockets.receive_signals(queued_signals, queue => {
     var inbox = Inbox { queue }

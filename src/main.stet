@@ -66,19 +66,15 @@ fn check(file: cli.File) -> u8 {
 }
 
 // Finds out now whether the log can be written, and not when the service has already run.
-fn can_log_to(file: cli.File, rules: cli.File) -> Bool {
-  {
-    if io.is_same_file(file.path(), rules.path()) {
-      Log.line("sigtrans: the log can't be the table's file")
-      return false
-    }
-
-    io.append_lines(file.path(), "", wait: 5s)
-    true
-  } catch e {
-    Log.line("sigtrans: {e}")
-    false
+fn check_log(file: cli.File, rules: cli.File) {
+  if io.is_same_file(file.path(), rules.path()) {
+    fail error.other("the log can't be the table's file")
   }
+
+  // Waiting here would hold up a stop. So a pipe isn't opened, since it may have no reader yet, and
+  // a file that's locked passes.
+  if io.stat(file.path())?.kind is some(:pipe) { return }
+  io.append_lines(file.path(), "", wait: 0s) catch io.Error { reason: :busy, .. } {}
 }
 
 // Returns whether all of the log was written where it was meant to go. `patience` only limits
@@ -116,13 +112,22 @@ fn run(program: Setting, arguments: [Text], options: Run) -> u8 {
   claim never uses exec.start except [serve]
 
   rules = load_table(options.rules) else return bad_setup_code
-  if options.log is some(file) and not can_log_to(file, options.rules) { return bad_setup_code }
 
-  inbox.open((edit signals) => serve(rules, program, arguments, options, edit signals))
+  inbox.open((edit signals) => serve(rules, program, arguments, options, edit signals)) catch e {
+    io.report(bad_setup_code, "sigtrans: {e}")
+  }
 }
 
-// There's only an Inbox while signals are being caught.
-fn serve(rules: SignalTable, program: Setting, arguments: [Text], options: Run, edit signals: Inbox) -> u8 {
+// There's only an Inbox while signals are being caught. This fails if the log can't be used.
+fn serve(
+  rules: SignalTable,
+  program: Setting,
+  arguments: [Text],
+  options: Run,
+  edit signals: Inbox,
+) -> u8 {
+  if options.log is some(file) { check_log(file, options.rules) }
+
   outlets = outlet.open()
   Finished { report, time_for_log } =
     supervisor.run(rules, program, arguments, outlets, edit signals)

@@ -111,14 +111,28 @@ def test_a_locked_log_file_neither_exposes_the_wrapper_to_signals_nor_delays_a_s
         fcntl.flock(log, fcntl.LOCK_EX)
         with launch("serve()") as process:
             time.sleep(1)
+            began = time.monotonic()
             process.send_signal(signal.SIGHUP)
             wait_until(lambda: got() or process.poll())
             assert process.poll() is None
 
             process.terminate()
             wait_until(lambda: got() == [signal.SIGUSR1, STOP])
+            assert time.monotonic() - began < SLACK
             log.close()
             assert process.wait(20) == 0 and "2 received: 2 delivered" in read("log")
+
+
+def test_a_named_pipe_for_the_log_needs_no_reader_until_the_end():
+    os.mkfifo("fifo")
+    reader, stream = os.open("fifo", os.O_RDONLY | os.O_NONBLOCK), os.open("fifo", os.O_WRONLY)
+    os.close(reader)
+    for name in ("fifo", f"/dev/fd/{stream}"):
+        with wrapper("serve()", log=("--log", name), pass_fds=[stream]) as process:
+            reader = os.open("fifo", os.O_RDONLY | os.O_NONBLOCK)
+            process.terminate()
+            assert process.wait(20) == 0 and b"#1 TERM" in os.read(reader, 4096)
+            os.close(reader)
 
 
 run_tests(globals())
