@@ -135,4 +135,18 @@ def test_a_named_pipe_for_the_log_needs_no_reader_until_the_end():
             os.close(reader)
 
 
+def test_phrases_on_streams_that_go_to_one_place_are_heard_in_order():
+    code = """
+pause()
+os.write(2, b"is ready\\n"); os.write(1, b"rereading\\n"); time.sleep(0.5)
+sys.exit(len(signal.sigpending()))"""
+    with wrapper(code, stderr=subprocess.STDOUT) as process:
+        process.send_signal(signal.SIGHUP)
+        process.send_signal(signal.SIGSTOP)  # so that both lines are waiting when it looks
+        open("go", "w").close()
+        time.sleep(0.2)
+        process.send_signal(signal.SIGCONT)
+        assert process.wait(20) == 0 and "0 delivered" in read("log")
+
+
 run_tests(globals())
