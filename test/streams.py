@@ -4,6 +4,7 @@ import contextlib
 import fcntl
 import os
 import pty
+import random
 import signal
 import socket
 import subprocess
@@ -28,6 +29,11 @@ def terminal():
     master, other = pty.openpty()
     tty.setraw(other)
     return master, other
+
+
+def file():
+    stream = os.open("file", os.O_WRONLY | os.O_CREAT)
+    return os.open("file", os.O_RDONLY), stream
 
 
 def fill(stream):
@@ -147,6 +153,23 @@ sys.exit(len(signal.sigpending()))"""
         time.sleep(0.2)
         process.send_signal(signal.SIGCONT)
         assert process.wait(20) == 0 and "0 delivered" in read("log")
+
+
+def test_streams_that_go_to_one_place_arrive_just_as_they_were_written():
+    for seed, kind in enumerate([pipe, journal, terminal, file]):
+        rng = random.Random(seed)
+        writes = [(rng.choice([1, 2]), b"%d %s\n" % (n, b"x" * rng.randrange(200))) for n in range(10_000)]
+        with open("writes", "w") as saved:
+            print(writes, file=saved)
+
+        reader, stream = kind()
+        code = "for stream, line in eval(open('writes').read()): os.write(stream, line)"
+        with wrapper(code, stdout=stream, stderr=stream) as process:
+            os.close(stream)
+            if kind is file:
+                process.wait(20)
+            is_same = read_to_end(reader, pause=0.001) == b"".join(line for _, line in writes)
+            assert is_same and process.wait(20) == 0, kind
 
 
 run_tests(globals())
