@@ -40,7 +40,8 @@
   pipe that has no reader yet, is accepted without a wait.
 - The log is kept in memory until the end, so memory grows with the number of signals.
 - The service gets the wrapper's input, unless that's a terminal. Its output and errors pass through
-  unchanged, though lines of one may overtake those of the other.
+  unchanged. If the wrapper's own two lead to one place, as on a terminal or after `2>&1`, the service
+  gets one pipe for both, so they count as one stream and keep their order.
 - A reader that's 256 KiB behind holds up the service, but no signal or limit. When a signal arrives
   or is held, or the other stream has a phrase, the wrapper reads on, and keeps up to about 16 MiB of
   each stream. The exceptions are a reload beyond that (see above), and a standard error that the

@@ -8,12 +8,15 @@ import unix { Stderr }
 // when the system won't give the wrapper a descriptor of its own.
 pub type Outlet = stream(net.ConnId) | plain_output | plain_error
 
-pub data Outlets { output: Outlet, error: Outlet }
+// `are_joined` says that both lead to one place, as they do on a terminal or after `2>&1`.
+pub data Outlets { output: Outlet, error: Outlet, are_joined: Bool }
 
 pub fn open() -> Outlets {
   Outlets {
     output: open_one(:output) else :plain_output,
     error: open_one(:error) else :plain_error,
+    // If the system won't say, keeping them apart is never wrong about where a line goes.
+    are_joined: io.is_same_file("/dev/stdout", "/dev/stderr") catch _ { false },
   }
 }
 

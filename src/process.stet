@@ -14,15 +14,16 @@ pub data Exit { ending: Ending, killed_leftovers: Bool = false }
 pub type Process {
   child: exec.Child,
   pub readonly output: net.ConnId,
-  pub readonly error: net.ConnId,
+  pub readonly error: net.ConnId?,  // none if its errors share the pipe for its output
 }
 
-pub fn start(program: Setting, arguments: [Text]) -> Process {
+// With `joins_streams`, the output and errors share one pipe, which keeps their lines in order.
+pub fn start(program: Setting, arguments: [Text], joins_streams: Bool = false) -> Process {
   options = exec.Start {
     // A background group that read from the terminal would be suspended.
     input: if Terminal.is_terminal(:input) { :discard } else { :inherit },
     output: :pipe,
-    error: :pipe,
+    error: if joins_streams { :same_as_output } else { :pipe },
     passes_inherited_fds: true,
     // In a group of its own, the service doesn't get a terminal's signals behind the table's back.
     // As a tree, it leaves no process behind, even if the wrapper is killed.
@@ -36,7 +37,7 @@ pub fn start(program: Setting, arguments: [Text]) -> Process {
   }
 
   output = Exec.stream(child, :output) else panic("the output is a pipe")
-  error = Exec.stream(child, :error) else panic("the error stream is a pipe")
+  error = Exec.stream(child, :error)
   Process { child, output, error }
 }
 

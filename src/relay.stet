@@ -27,15 +27,13 @@ type Progress =
 
 type Source { stream: Stream, pipe: net.ConnId, scanner: Scanner, progress: Progress = :caught_up }
 
-pub type Relay { sources: [Source; 2], has_failed: Bool = false }
+pub type Relay { sources: List<Source>, has_failed: Bool = false }
 
-pub fn Relay.new(output: net.ConnId, error: net.ConnId, phrases: [Text]) -> Relay {
-  Relay {
-    sources: [
-      Source { stream: :output, pipe: output, scanner: Scanner.new(copy phrases) },
-      Source { stream: :error, pipe: error, scanner: Scanner.new(copy phrases) },
-    ],
-  }
+pub fn Relay.new(output: net.ConnId, error: net.ConnId?, phrases: [Text]) -> Relay {
+  scanner = Scanner.new(copy phrases)
+  var sources: List<Source> = [Source { stream: :output, pipe: output, scanner }]
+  if error is some(pipe) { sources.push(Source { stream: :error, pipe, scanner }) }
+  Relay { sources }
 }
 
 // Returns the lines with phrases that have arrived, without waiting. `is_urgent` says that a
@@ -98,7 +96,11 @@ pub fn Relay.is_behind(self) -> Bool { @sources.any(source => source.progress is
 // Waits until `listen` has something to do, or the task is canceled.
 pub fn Relay.wait(self, is_urgent: Bool) {
   limit = if is_urgent { max_backlog } else { usual_backlog }
-  _ = tasks.race(() => @sources[0].wait(limit), () => @sources[1].wait(limit))
+  if @sources is [output, error] {
+    _ = tasks.race(() => output.wait(limit), () => error.wait(limit))
+  } else {
+    @sources[0].wait(limit)
+  }
 }
 
 fn Source.wait(self, limit: Int) {
@@ -113,7 +115,7 @@ fn Source.wait(self, limit: Int) {
   }
 }
 
-// Whether both streams have ended, and nothing is left to write.
+// Whether every stream has ended, and nothing is left to write.
 pub fn Relay.is_finished(self) -> Bool { @sources.all(source => source.progress is :finished) }
 
 pub fn Relay.has_lost_output(self) -> Bool {

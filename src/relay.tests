@@ -70,3 +70,16 @@ test "output counts as lost until the last of it is written" {
   _ = relay.listen(is_urgent: false)
   expect relay.is_finished() and not relay.has_lost_output()
 }
+
+test "streams that are joined are heard and passed on as one" {
+  Exec.register("service", Script { steps: [:stderr("ready\n"), :stdout("rereading\n")] })
+  service = process.start("service", [], joins_streams: true)
+  var relay = relay_for(service)
+  _ = tasks.sleep(1s)
+  expect tasks.within(1s, () => relay.wait(is_urgent: false)) is :whole(_)
+  expect relay.listen(is_urgent: false) == [ready, rereading]
+  expect take_piece() == "ready\nrereading\n".bytes
+
+  for _ in 0..2 { _ = relay.listen(is_urgent: false) }
+  expect relay.is_finished() and not relay.has_lost_output()
+}

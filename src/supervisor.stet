@@ -39,7 +39,7 @@ pub fn run(
     began_on: Clock.now(),
   }
 
-  service = process.start(program, arguments) catch CannotStart { ending } {
+  service = process.start(program, arguments, outlets.are_joined) catch CannotStart { ending } {
     with Service = process.no_target() {
       return supervisor.close(edit signals, Exit { ending }, lost_output: false)
     }
