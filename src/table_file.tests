@@ -57,6 +57,16 @@ test "mistakes in a phrase" {
     .starts_with("a phrase is written as")
 }
 
+test "a phrase that an earlier one would always win over is a gap" {
+  general = example.replace("accepting connections", "ready")
+  expect problems_in(general + `starting -> stopping "not ready"`) == [
+    `"not ready" can't lead from starting to stopping, so put it before the phrase that it contains`,
+  ]
+
+  expect problems_in(`starting -> stopping "not ready"` + "\n" + general) == []
+  expect problems_in(`starting -> stopping "connections"` + "\n" + example).size == 1
+}
+
 test "mistakes in a limit" {
   expect problem_with("stop-limit 1m") == "stop-limit is set twice"
   expect problems_in(example.replace("10s", each("", "10", "0s", "-1s", "soon")))
