@@ -49,26 +49,23 @@ fn draft_with(rows: List<Row>) -> Draft {
   Draft { rows, phrases, stop_wait, stop_limit }
 }
 
-test "the check accepts just the rows that the README allows" {
-  halt = stops[0]
-  others = [Signal.hup, :int, :term].map(signal => {
-    Row { signal, starting: halt, ready: halt, reloading: halt, stopping: halt }
-  })
+const required_rows: List<Row> = [Signal.hup, :int, :term].map(signal => {
+  Row { signal, starting: stops[0], ready: stops[0], reloading: stops[0], stopping: stops[0] }
+})
 
+fn is_accepted(draft: Draft) -> Bool {
+  _ = draft.checked() catch _ { return false }
+  true
+}
+
+test "the check accepts just the rows that the README allows" {
   actions = when_ready + [:hold, :merge]
   ready = each(actions)
   for starting in actions {
     for reloading in actions {
       for stopping in actions {
-        draft = draft_with(others + [Row { signal: :usr1, starting, ready, reloading, stopping }])
-        is_accepted = {
-          _ = draft.checked()
-          true
-        } catch _ {
-          false
-        }
-
-        expect is_accepted
+        row = Row { signal: :usr1, starting, ready, reloading, stopping }
+        expect is_accepted(draft_with(required_rows + [row]))
           == (when_ready.has(ready)
             and allowed(ready, :starting).has(starting)
             and allowed(ready, :reloading).has(reloading)
@@ -76,6 +73,24 @@ test "the check accepts just the rows that the README allows" {
       }
     }
   }
+}
+
+// With so few letters, phrases often contain each other.
+const wordings: List<Text> = ["a", "b", "ab", "ba", "aba", "bab"]
+
+test "the check accepts phrases just when printing each would do what it says" (seed: Int) {
+  var rng = random.new(seed), chosen = changes[..2] + changes.filter(_ => rng.below(3) == 0)
+  rng.shuffle(edit chosen)
+  phrases =
+    chosen.map(((from, to)) => Phrase { from, to, text: wordings[rng.below(wordings.size)] })
+
+  works = phrases.all(printed => {
+    heard =
+      phrases.filter(phrase => phrase.from == printed.from and printed.text.contains(phrase.text))
+    heard[0].to == printed.to
+  })
+
+  expect is_accepted(Draft { rows: required_rows, phrases, stop_limit }) == works
 }
 
 const listed: List<Signal> = [:term, :hup, :int, :usr1, :usr2]
