@@ -104,6 +104,7 @@ pub type Gap =
   | no_row(Signal)
   | no_stop
   | no_ready_phrase(State)
+  | hidden_phrase(Phrase)
   | no_stop_wait
   | no_stop_limit
   | wait_not_below_limit
@@ -115,6 +116,8 @@ Gap is Shown {
       :no_row(signal) => "{signals.name(signal)} needs a row"
       :no_stop => "no signal stops the service when it's ready"
       :no_ready_phrase(state) => "no phrase leads from {state} to ready"
+      :hidden_phrase(phrase) => "\"{phrase.text}\" can't lead from {phrase.from} to {phrase.to}, "
+        + "so put it before the phrase that it contains"
       :no_stop_wait => "a stop can be held, so stop-wait is needed"
       :no_stop_limit => "stop-limit is needed"
       :wait_not_below_limit => "stop-wait has to be less than stop-limit"
@@ -155,11 +158,18 @@ fn Draft.leads_to_ready(self, state: State) -> Bool {
   @phrases.any(phrase => phrase.from == state and phrase.to == :ready)
 }
 
+// Whether a line that's just this phrase would lead somewhere else, by an earlier one inside it.
+fn Draft.is_hidden(self, phrase: Phrase) -> Bool {
+  winner =
+    @phrases.first_where(other => other.from == phrase.from and phrase.text.contains(other.text))
+  winner?.to != phrase.to
+}
+
 fn Draft.phrase_gaps(self) -> List<Gap> {
   can_reload = @rows.any(row => row.ready is :deliver(:reload(_)))
     or @phrases.any(phrase => phrase.to == :reloading)
 
-  var gaps = List<Gap>()
+  var gaps = @phrases.filter(phrase => @is_hidden(phrase)).map(phrase => Gap.hidden_phrase(phrase))
   if not @leads_to_ready(:starting) { gaps.push(:no_ready_phrase(:starting)) }
   if can_reload and not @leads_to_ready(:reloading) { gaps.push(:no_ready_phrase(:reloading)) }
   gaps
