@@ -70,10 +70,19 @@ pub Target is Service {
   // This doesn't use Exec.signal, which reaches a tree through the process that tracks it. That
   // turns a real-time signal into another one (RTMIN+3 arrives as TRAP).
   fn signal(self, kind: Signal) -> Bool {
-    // It's sent as it is, once, to one process, and only counts if the system took it.
-    claim before ProcessControl.signal(target, sent) { sent == kind and target > 1 }
+    // It's sent as it is, once, to the service's process, and only counts if the system took it.
+    claim before ProcessControl.signal(target, sent) {
+      sent == kind and last Exec.pid returned pid and target == pid
+    }
+
     claim ProcessControl.signal.calls.size <= 1
     claim result == (ProcessControl.signal returned :done)
+
+    // The system is always asked, unless the service has gone.
+    claim @child is none
+      or ProcessControl.signal called
+      or Exec.has_ended returned true
+      or (last Exec.pid returned pid and pid <= 1)
 
     child = @child else return false
     pid = Exec.pid(child)

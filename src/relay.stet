@@ -39,6 +39,13 @@ pub fn Relay.new(output: net.ConnId, error: net.ConnId?, phrases: [Text]) -> Rel
 // Returns the lines with phrases that have arrived, without waiting. `is_urgent` says that a
 // signal's fate depends on them.
 pub fn Relay.listen(edit self, is_urgent: Bool) -> List<Line> {
+  // A stream only counts as caught up if it has just been read.
+  claim every source in @sources {
+    if source.progress is :caught_up {
+      any Net.read_some(pipe, _, _) returned _ { pipe == source.pipe }
+    }
+  }
+
   var recent = List<Line>()
   for index in 0..@sources.size { recent.append(@read(index, usual_backlog)) }
   if not is_urgent and recent.is_empty() { return [] }
@@ -91,7 +98,11 @@ fn Relay.read(edit self, index: Size, limit: Int) -> List<Line> {
 }
 
 // Whether `listen` left a stream unread, so that a phrase may be waiting in it.
-pub fn Relay.is_behind(self) -> Bool { @sources.any(source => source.progress is :behind) }
+pub fn Relay.is_behind(self) -> Bool {
+  claim result or every source in @sources { source.progress is :caught_up | :ended | :finished }
+
+  @sources.any(source => source.progress is :behind)
+}
 
 // Waits until `listen` has something to do, or the task is canceled.
 pub fn Relay.wait(self, is_urgent: Bool) {

@@ -81,6 +81,22 @@ fn Supervisor.watch(edit self, service: Process, edit relay: Relay, edit signals
       and answer == is_behind
   }
 
+  // Every line that has been read is heard before anything is decided.
+  claim before Translator.advance { Translator.hear.calls.size == count_lines() }
+  claim before Inbox.take_all { Translator.hear.calls.size == count_lines() }
+
+  // The limits are measured by the clock's latest reading.
+  claim before Translator.advance(_, now, _) { last Supervisor.now returned time and now == time }
+
+  // Returning kills the service, so that waits until it has ended or its stop limit has run out.
+  claim @exit is not none
+    or (@translator.stop_requested_at is some(at)
+      and last Supervisor.now returned time
+      and time >= at + @translator.rules.stop_limit)
+
+  // Signals are only dropped for want of a service once it has really ended.
+  claim before Translator.end { last Process.exit returned exit and exit is not none }
+
   // The ledger gains as many signals as were taken.
   claim @translator.ledger.size() == (old @translator).ledger.size() + count_taken()
 
@@ -101,6 +117,8 @@ fn Supervisor.watch(edit self, service: Process, edit relay: Relay, edit signals
     @translator.advance(@now(), is_behind: relay.is_behind())
   }
 }
+
+spec fn count_lines() -> Int { Relay.listen.calls.sum(call => call.result?.size else 0) }
 
 spec fn count_taken() -> Int { Inbox.take_all.calls.sum(call => call.result?.size else 0) }
 
@@ -155,8 +173,10 @@ fn Supervisor.wait(self, service: Process, relay: Relay, edit signals: Inbox) {
 fn idle() { _ = tasks.sleep(forever) }
 
 fn Supervisor.receive_all(edit self, arrived: [Signal]) {
-  claim before Translator.receive(_, signal, _) {
+  claim before Translator.receive(_, signal, now) {
     arrived.get(Translator.receive.calls.size) == signal
+      and last Supervisor.now returned time
+      and now == time
   }
 
   claim @translator.ledger.size() == (old @translator).ledger.size() + arrived.size

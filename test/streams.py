@@ -12,7 +12,8 @@ import time
 import tty
 
 from harness import (
-    GRACE, SLACK, STOP, STOP_LIMIT, expect_kill_at_limit, got, launch, read, run_tests, wait_until, wrapper,
+    GRACE, SLACK, STOP, STOP_LIMIT, expect_kill_at_limit, got, launch, read, run_tests, wait_until,
+    wait_until_ready, wrapper,
 )
 
 
@@ -170,6 +171,19 @@ def test_streams_that_go_to_one_place_arrive_just_as_they_were_written():
                 process.wait(20)
             is_same = read_to_end(reader, pause=0.001) == b"".join(line for _, line in writes)
             assert is_same and process.wait(20) == 0, kind
+
+
+def test_a_service_that_closes_its_streams_runs_on_and_gets_its_signals():
+    code = """
+sys.stdout = None
+os.write(1, b"is ready\\n"); os.close(1); os.close(2); serve()"""
+    with wrapper(code) as process:
+        wait_until_ready()
+        time.sleep(0.2)
+        process.send_signal(signal.SIGHUP)
+        wait_until(got)
+        process.terminate()
+        assert process.wait(20) == 0 and got() == [signal.SIGUSR1, STOP]
 
 
 run_tests(globals())
