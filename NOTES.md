@@ -9,6 +9,14 @@
 - If a stalled reader leaves the wrapper with 16 MiB of a stream, it can't hear more without dropping
   output or growing without limit. Rule 1 then comes before rule 2: the service isn't known to be
   ready, so a reload stays held until the reader moves. Other signals go by the last state heard.
+- Should a phrase count before its line ends? Today it doesn't, so a service that prints "Reloading..."
+  and only ends the line when it's done can be sent a reload meanwhile. Counting it sooner would let
+  "ready" win before the rest of "ready: no" has arrived.
+- If the wrapper's output and errors go to different places, it can't tell the order of phrases that are
+  printed on both at once, and may take a reloading service for ready. Always joining the streams would
+  settle that, but the errors would then go to standard output.
+- Should the log be written as the run goes? Today it's only a closing log, so it's lost if the wrapper
+  is killed, and memory grows by about 32 bytes a signal, and by about 240 while it's written.
 
 ## Rules that must always hold
 1. My service is never told to reload unless it's ready.
@@ -30,15 +38,16 @@
   logged as dropped.
 - When the service ends, the processes that it left behind are killed. If the wrapper is killed, so
   are they and the service, and there's no log.
-- The system may fold repeats of a signal into one before the wrapper observes it. Signals that arrive
-  together may be logged in either order. Those that arrive while the log is written aren't observed.
-- CHLD, and signals that can't be caught (KILL, STOP, TTIN, TTOU, PIPE, URG, XFSZ and the faults), are
-  never observed and can't have a row. HUP is observed even under nohup.
+- Quick repeats of a signal, even a real-time one, may be observed as one. Signals that arrive together
+  may be logged in either order. Those that arrive while the log is written aren't observed.
+- Some signals are never observed and can't have a row. CHLD, PIPE, URG and XFSZ are ignored. STOP, TTIN
+  and TTOU suspend the wrapper, and no limit is enforced until it's continued. KILL, ABRT, STKFLT, the
+  faults, and 32 and 33 kill it. HUP is observed even under nohup.
 - Signals are caught from when the table has been read. Until then they have their usual effect, so
   Ctrl-C ends the wait for a table that comes through a pipe.
 - A `--log` that can't be written is refused before the service starts. A file that's locked, or a
   pipe that has no reader yet, is accepted without a wait.
-- The log is kept in memory until the end, so memory grows with the number of signals.
+- The service gets the wrapper's environment, except for variables whose names begin with STET_.
 - The service gets the wrapper's input, unless that's a terminal. Its output and errors pass through
   unchanged. If the wrapper's own two lead to one place, as on a terminal or after `2>&1`, the service
   gets one pipe for both, so they count as one stream and keep their order.
