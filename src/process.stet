@@ -38,6 +38,7 @@ pub fn start(program: Setting, arguments: [Text], joins_streams: Bool = false) -
 
   output = Exec.stream(child, :output) else panic("the output is a pipe")
   error = Exec.stream(child, :error)
+  if error is none and not joins_streams { panic("the error stream is a pipe") }
   Process { child, output, error }
 }
 
