@@ -60,6 +60,13 @@ pub fn Relay.listen(edit self, is_urgent: Bool) -> List<Line> {
 }
 
 fn Relay.read(edit self, index: Size, limit: Int) -> List<Line> {
+  // A stream is only given up on when the system says that it's over.
+  claim if @sources[index].progress is :ended | :finished {
+    (old @sources[index].progress) is :ended | :finished
+      or Net.read_some returned :closed
+      or Net.read_some returned :broken
+  }
+
   edit source = @sources[index]
   if source.progress is :ended | :finished {
     if Backlog.size(source.stream) == 0 { source.progress = :finished }
