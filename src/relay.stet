@@ -40,26 +40,39 @@ pub fn Relay.new(output: net.ConnId, error: net.ConnId?, phrases: [Text]) -> Rel
 // signal's fate depends on them.
 pub fn Relay.listen(edit self, is_urgent: Bool) -> List<Line> {
   // A stream only counts as caught up if it has just been read.
-  claim every source in @sources {
-    if source.progress is :caught_up {
-      any Net.read_some(pipe, _, _) returned _ { pipe == source.pipe }
-    }
-  }
+  claim every at in 0..@sources.size { is_current(@sources[at]) }
 
   var recent = List<Line>()
-  for index in 0..@sources.size { recent.append(@read(index, usual_backlog)) }
+  for index in 0..@sources.size {
+    // Reading one stream leaves the other as it was. Without these invariants the proof is slow.
+    invariant every at in 0..index { is_current(@sources[at]) }
+
+    recent.append(@read(index, usual_backlog))
+  }
+
   if not is_urgent and recent.is_empty() { return [] }
 
   // What was left waiting in one pipe is older than what has just come through the other.
   var older = List<Line>()
   for index in 0..@sources.size {
+    invariant every at in 0..@sources.size { is_current(@sources[at]) }
+
     if @sources[index].progress is :behind { older.append(@read(index, max_backlog)) }
   }
 
   older + recent
 }
 
+spec fn is_current(source: Source) -> Bool {
+  source.progress is not :caught_up
+    or any Net.read_some(pipe, _, _) returned _ { pipe == source.pipe }
+}
+
 fn Relay.read(edit self, index: Size, limit: Int) -> List<Line> {
+  claim is_current(@sources[index])
+  claim @sources.size == old @sources.size
+  claim every at in 0..@sources.size { at == index or identical(@sources[at], old @sources[at]) }
+
   // A stream is only given up on when the system says that it's over.
   claim if @sources[index].progress is :ended | :finished {
     (old @sources[index].progress) is :ended | :finished
