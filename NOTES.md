@@ -1,22 +1,9 @@
 # Notes
 
 ## Open questions about the spec
-- "A stop request … can't wait beyond its limit" could limit how long the request is held, or how
-  long the service may take to obey it. Both are limited: `stop-wait` is the first, and `stop-limit`
-  is the second. They both count from the first stop request.
-- The spec doesn't say what becomes of a signal that merged into a held one, if a stop then cancels
-  that. It stays "merged into #N", and #N is logged as dropped.
-- If a stalled reader leaves the wrapper with 16 MiB of a stream, it can't hear more without dropping
-  output or growing without limit. Rule 1 then comes before rule 2: the service isn't known to be
-  ready, so a reload stays held until the reader moves. Other signals go by the last state heard.
 - Should a phrase count before its line ends? Today it doesn't, so a service that prints "Reloading..."
   and only ends the line when it's done can be sent a reload meanwhile. Counting it sooner would let
   "ready" win before the rest of "ready: no" has arrived.
-- If the wrapper's output and errors go to different places, it can't tell the order of phrases that are
-  printed on both at once, and may take a reloading service for ready. Always joining the streams would
-  settle that, but the errors would then go to standard output.
-- Should the log be written as the run goes? Today it's only a closing log, so it's lost if the wrapper
-  is killed, and memory grows by about 32 bytes a signal, and by about 240 while it's written.
 
 ## Rules that must always hold
 1. My service is never told to reload unless it's ready.
@@ -31,6 +18,10 @@
 - A line of output counts once its line break arrives, and changes the state at most once, by the
   first phrase in the table that leads out of the current state. Phrases are case-sensitive.
 - Held signals leave oldest first. Those behind a reload wait until the service is ready again.
+- Both stop limits count from the first stop request. `stop-wait` limits how long it's held, and
+  `stop-limit` how long the service may take to obey it.
+- If a stop cancels a held signal #N, those that merged into it stay "merged into #N", and #N is logged
+  as dropped.
 - After a stop request, nothing but a stop is held. A `send` cell still applies.
 - If the service begins to stop while signals are held, a held stop is merged and the rest are dropped.
   A service that stops by itself has no limit until a stop is requested.
@@ -45,16 +36,21 @@
   faults, and 32 and 33 kill it. HUP is observed even under nohup.
 - Signals are caught from when the table has been read. Until then they have their usual effect, so
   Ctrl-C ends the wait for a table that comes through a pipe.
+- The log is only written when the run closes. Until then it takes about 32 bytes of memory a signal,
+  and about 240 while it's written.
 - A `--log` that can't be written is refused before the service starts. A file that's locked, or a
   pipe that has no reader yet, is accepted without a wait.
 - The service gets the wrapper's environment, except for variables whose names begin with STET_.
 - The service gets the wrapper's input, unless that's a terminal. Its output and errors pass through
   unchanged. If the wrapper's own two lead to one place, as on a terminal or after `2>&1`, the service
-  gets one pipe for both, so they count as one stream and keep their order.
+  gets one pipe for both, so they count as one stream and keep their order. Streams that go to
+  different places stay apart.
 - A reader that's 256 KiB behind holds up the service, but no signal or limit. When a signal arrives
   or is held, or the other stream has a phrase, the wrapper reads on, and keeps up to about 16 MiB of
-  each stream. The exceptions are a reload beyond that (see above), and a standard error that the
-  system won't let the wrapper write without blocking.
+  each stream. The exception is a standard error that the system won't let the wrapper write without
+  blocking.
+- With 16 MiB of a stream unread, the service isn't known to be ready, so a reload waits until the
+  reader moves. Other signals go by the last state heard.
 - The wrapper waits at most 2 s past the stop limit for its output to be read, and 2 s more for the
   log. If no stop was requested, it waits for the output without a limit, and for the log as long as
   the stop limit and 2 s.
