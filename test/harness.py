@@ -20,6 +20,7 @@ RTMIN+5 | drop          | send RTMAX    | send RTMAX    | drop
 starting  -> ready "is ready"
 reloading -> ready "is ready"
 ready -> reloading "rereading"
+ready -> stopping "shutting down"
 stop-wait 1s
 stop-limit {STOP_LIMIT}s
 """

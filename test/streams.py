@@ -186,4 +186,22 @@ os.write(1, b"is ready\\n"); os.close(1); os.close(2); serve()"""
         assert process.wait(20) == 0 and got() == [signal.SIGUSR1, STOP]
 
 
+def test_a_stream_that_closes_ends_its_last_line():
+    for stream in (1, 2):
+        code = f"""
+sys.stdout = None
+os.write(1, b"is ready\\n"); time.sleep(0.2); os.write({stream}, b"shutting down... ")
+pause()
+os.close({stream}); time.sleep(0.5); os._exit(len(signal.sigpending()))"""
+        with wrapper(code, stderr=subprocess.DEVNULL) as process:
+            wait_until(lambda: os.path.exists("paused"))
+            process.send_signal(signal.SIGHUP)
+            time.sleep(0.5)
+            open("go", "w").close()
+            assert process.wait(20) == 0
+        assert "while ready: dropped because the service began to stop" in read("log")
+        for name in ("paused", "go", "log"):
+            os.remove(name)
+
+
 run_tests(globals())
