@@ -1,10 +1,12 @@
 // Runs the real main on a simulated machine, in front of a service that prints its lines in pieces.
 import exec { Script, ScriptStep }
+import random
 import sim
 import tasks
 import server/scenarios { start_command }
 import ./backlog { Stream }
 import ./main
+import ./signal_table { Phrase, State }
 import ./signals { Signal }
 
 with scenarios
@@ -104,4 +106,108 @@ test "an unfinished line holds up no other signal, and a stop cancels the reload
 test "a reload doesn't wait for an unfinished line with no phrase that leads out of ready" {
   text = each("working... ", "configuration loaded... ")
   expect play_when_ready(old_service, [says(text), hup]).got == [[], [:hup]]
+}
+
+// What follows compares drawn runs with a plain reading of README.md. The model keeps each line
+// whole, and uses none of the wrapper's logic.
+
+const phrases: List<Phrase> = [
+  Phrase { from: :starting, to: :ready, text: "up" },
+  Phrase { from: :starting, to: :reloading, text: "busy" },
+  Phrase { from: :reloading, to: :ready, text: "ok" },
+  Phrase { from: :reloading, to: :starting, text: "down" },
+  Phrase { from: :ready, to: :reloading, text: "not ok" },
+  Phrase { from: :ready, to: :stopping, text: "bye" },
+  Phrase { from: :ready, to: :starting, text: "down" },
+  Phrase { from: :ready, to: :reloading, text: "busy" },
+]
+
+fn drawn_table() -> Text {
+  lines = phrases.map(phrase => "{phrase.from} -> {phrase.to} \"{phrase.text}\"")
+  """
+    HUP  | hold       | reload HUP | hold       | drop
+    TERM | hold       | stop WINCH | hold       | merge
+    INT  | stop WINCH | stop WINCH | stop WINCH | merge
+    USR1 | send USR2  | send USR2  | send USR2  | send USR2
+    {lines.join("\n")}
+    stop-wait 1m
+    stop-limit 2m
+    """
+}
+
+// Stopping is rare, since nothing comes after it.
+fn draw_word(edit rng: random.Rng) -> Str {
+  if rng.below(100) == 0 { return "bye" }
+  words = ["\n", "\n", "\n", "\n", "up", "up", "ok", "ok", "not ok", "busy", "down", "... "]
+  words[rng.below(words.size)]
+}
+
+// Each stream's words are cut into pieces at any byte, and signals come between the pieces.
+fn draw_steps(edit rng: random.Rng) -> List<Step> {
+  var steps = List<Step>(), unprinted: List<Text> = ["", ""]
+  for _ in 0..100 {
+    match rng.below(200) {
+      0 => steps.push(:is_sent(:term))
+      1..=5 => steps.push(:is_sent(:usr1))
+      6..=50 => steps.push(hup)
+      else => {
+        stream: Stream = if rng.below(4) == 0 { :error } else { :output }
+        edit text = unprinted[Int(stream)]
+        size = 1 + rng.below(12)
+        while text.size < size { text.add(draw_word(edit rng)) }
+        steps.push(:prints(stream, copy text[..size]))
+        text = copy text[size..]
+      }
+    }
+  }
+
+  steps
+}
+
+type Model {
+  state: State = :starting,
+  unfinished: List<Text> = ["", ""],
+  is_reload_held: Bool = false,
+  is_stop_requested: Bool = false,
+}
+
+fn winner(state: State, line: Str) -> Phrase? {
+  phrases.first_where(phrase => phrase.from == state and line.contains(phrase.text))
+}
+
+fn Model.hear(edit self, line: Str) {
+  if winner(@state, line) is some(phrase) { @state = phrase.to }
+}
+
+// Returns what the service should get in this step.
+fn Model.follow(edit self, step: Step) -> List<Signal> {
+  match step {
+    :prints(stream, piece) => {
+      text = @unfinished[Int(stream)] + piece
+      lines = text.split('\n').list()
+      for line in lines[..lines.size - 1] { @hear(line) }
+      @unfinished[Int(stream)] = lines[lines.size - 1]
+    }
+    :is_sent(:hup) => @is_reload_held = true
+    :is_sent(:term) => @is_stop_requested = true
+    :is_sent(_) => return [:usr2]
+  }
+
+  if @state is not :ready { return [] }
+  if @is_stop_requested {
+    @state = :stopping
+    return [:winch]
+  }
+
+  if not @is_reload_held or @unfinished.any(line => winner(:ready, line) is not none) { return [] }
+  @is_reload_held = false
+  @state = :reloading
+  [:hup]
+}
+
+test "each signal is sent just when it's safe, wherever the output is cut" (seed: Int) {
+  var rng = random.new(seed), model = Model {}
+  steps = draw_steps(edit rng)
+  got = play(drawn_table(), steps).got
+  for at, step in steps { expect (at, got[at]) == (at, model.follow(step)) }
 }
