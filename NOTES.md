@@ -1,15 +1,16 @@
 # Notes
 
 ## Open questions about the spec
-- Should a phrase count before its line ends? Today it doesn't, so a service that prints "Reloading..."
-  and only ends the line when it's done can be sent a reload meanwhile. Counting it sooner would let
-  "ready" win before the rest of "ready: no" has arrived.
+None.
 
 ## Rules that must always hold
-1. My service is never told to reload unless it's ready.
-2. A held reload is delivered once when the service becomes ready, however many were merged into it.
+1. My service is never told to reload unless it's ready. Nor is it once the wrapper has read a phrase
+   that takes it out of ready, even on an unfinished line, until it's ready again.
+2. A held reload is delivered once when the service is known to be ready, however many were merged
+   into it, and wherever its output was cut into pieces.
 3. Once I ask for a stop, no reload is delivered, not even one that was already held.
-4. A stop never waits beyond its limit, whatever the service does and whoever reads its output.
+4. A stop never waits beyond its limit, whatever the service does and whoever reads its output. No
+   unfinished line delays a stop.
 5. Every signal that was observed is in the closing log once, as delivered, merged or dropped, and
    "delivered" means that it was really sent.
 6. A table with a gap never starts my service.
@@ -17,7 +18,8 @@
 ## Other rules
 - A line of output counts once its line break arrives, and changes the state at most once, by the
   first phrase in the table that leads out of the current state. Phrases are case-sensitive.
-- Held signals leave oldest first. Those behind a reload wait until the service is ready again.
+- Held signals leave oldest first. Those behind a reload wait until it has been sent and the service is
+  ready again, even if that reload is itself waiting for an unfinished line or an unread stream.
 - Both stop limits count from the first stop request. `stop-wait` limits how long it's held, and
   `stop-limit` how long the service may take to obey it.
 - If a stop cancels a held signal #N, those that merged into it stay "merged into #N", and #N is logged

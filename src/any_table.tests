@@ -127,6 +127,7 @@ type Model {
   has_ended: Bool = false,
   refuses: Bool = false,
   is_behind: Bool = false,
+  unfinished: List<Size> = [],
 }
 
 fn Model.send(edit self, delivery: Delivery) -> Outcome {
@@ -192,6 +193,7 @@ fn Model.has_waited(self, limit: Duration) -> Bool {
 }
 
 fn Model.release(edit self) {
+  is_in_doubt = @is_behind or @unfinished.any(index => changes[index].0 is :ready)
   for at in 0..@requests.size {
     Request { wanted: some(wanted), outcome: none } = @requests[at] else continue
     if @state is :stopping {
@@ -201,7 +203,7 @@ fn Model.release(edit self) {
         :dropped(:service_stopping)
       }
     } else if @has_waited(stop_wait)
-        or (@state is :ready and not (@is_behind and wanted is :reload(_))) {
+        or (@state is :ready and not (is_in_doubt and wanted is :reload(_))) {
       outcome = @send(wanted)
       @requests[at].outcome = outcome
     } else {
@@ -252,15 +254,16 @@ fn play(seed: Int) -> Translator {
         }
         60..=94 => {
           model.is_behind = rng.below(5) == 0
+          model.unfinished = List.filled_by(rng.below(3), _ => rng.below(changes.size))
           model.release()
-          wrapper.advance(model.now, model.is_behind)
+          wrapper.advance(model.now, model.is_behind, model.unfinished)
 
           // The model looks at the time every second, and the real loop only at its deadline.
           for _ in 0..rng.below(3) {
             model.now += 1s
             model.release()
             if wrapper.next_deadline() is some(deadline) and deadline <= model.now {
-              wrapper.advance(model.now, model.is_behind)
+              wrapper.advance(model.now, model.is_behind, model.unfinished)
             }
           }
         }

@@ -41,12 +41,19 @@ fn Scanner.look_in(edit self, piece: [u8]) {
   if @tail.size > @tail_limit { @tail.remove_range(0, @tail.size - @tail_limit) }
 }
 
-fn Scanner.end_line(edit self) -> List<Size> {
+// The positions of the phrases that the unfinished line has so far.
+pub fn Scanner.unfinished(self) -> List<Size> {
   var found = List<Size>()
-  for index in 0..@seen.size {
-    if replace(edit @seen[index], false) { found.push(index) }
+  for index, is_seen in @seen {
+    if is_seen { found.push(index) }
   }
 
+  found
+}
+
+fn Scanner.end_line(edit self) -> List<Size> {
+  found = @unfinished()
+  for index in found { @seen[index] = false }
   @tail.clear()
   found
 }

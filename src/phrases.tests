@@ -1,7 +1,8 @@
 test "a phrase counts when its line ends, wherever the chunks were cut" {
   var scanner = Scanner.new(["ready", "stop"])
   expect scanner.scan("noise\nnow re").is_empty()
-  expect scanner.scan("ady").is_empty()
+  expect scanner.unfinished().is_empty()
+  expect scanner.scan("ady").is_empty() and scanner.unfinished() == [0]
   expect scanner.scan(" to stop\r\nrea\ndy\nstop\n") == [[0, 1], [1]]
 }
 

@@ -114,7 +114,14 @@ fn Relay.read(edit self, index: Size, limit: Int) -> List<Line> {
     _ = tasks.sleep(0s)  // Lets the chunk be written while the service fills the pipe again.
   }
 
+  // A stream that closes ends its last line.
+  if source.progress is :ended { lines.append(source.scanner.scan("\n")) }
   lines
+}
+
+// The positions in the table of the phrases that have been read on lines that haven't ended.
+pub fn Relay.unfinished(self) -> List<Size> {
+  @sources.flat_map(source => source.scanner.unfinished())
 }
 
 // Whether `listen` left a stream unread, so that a phrase may be waiting in it.

@@ -71,6 +71,17 @@ test "output counts as lost until the last of it is written" {
   expect relay.is_finished() and not relay.has_lost_output()
 }
 
+test "a line is unfinished until its stream closes, and nothing is added to the output" {
+  service = service_after([:stdout("ready"), :stderr("rereading"), :sleep(2s)])
+  var relay = relay_for(service)
+  expect relay.listen(is_urgent: false).is_empty() and relay.unfinished() == [0, 1]
+
+  _ = tasks.sleep(2s)
+  expect relay.listen(is_urgent: false) == [ready, rereading] and relay.unfinished().is_empty()
+  expect relay.listen(is_urgent: false).is_empty()
+  expect take_piece() == "ready".bytes and Backlog.size(:output) == 0
+}
+
 test "streams that are joined are heard and passed on as one" {
   Exec.register("service", Script { steps: [:stderr("ready\n"), :stdout("rereading\n")] })
   service = process.start("service", [], joins_streams: true)

@@ -81,6 +81,13 @@ fn Supervisor.watch(edit self, service: Process, edit relay: Relay, edit signals
       and answer == is_behind
   }
 
+  // The phrases on unfinished lines are those that the latest read left.
+  claim before Translator.advance(_, _, _, unfinished) {
+    last Relay.unfinished returned answer and answer == unfinished
+  }
+
+  claim before Relay.unfinished { Relay.listen.calls.size == Translator.advance.calls.size + 1 }
+
   // Every line that has been read is heard before anything is decided.
   claim before Translator.advance { Translator.hear.calls.size == count_lines() }
   claim before Inbox.take_all { Translator.hear.calls.size == count_lines() }
@@ -114,7 +121,7 @@ fn Supervisor.watch(edit self, service: Process, edit relay: Relay, edit signals
 
     // Otherwise the output may not have been read, so one that has just come waits for a round.
     if has_signals { @receive_all(signals.take_all()) }
-    @translator.advance(@now(), is_behind: relay.is_behind())
+    @translator.advance(@now(), is_behind: relay.is_behind(), unfinished: relay.unfinished())
   }
 }
 

@@ -267,13 +267,19 @@ pub fn Translator.hear(edit self, found: [Size]) {
 }
 
 // Releases the held signals that are due, and kills a service that has outlasted its stop limit.
-// `is_behind` says that some of its output hasn't been heard, so it may no longer be ready.
-pub fn Translator.advance(edit self, now: Duration, is_behind: Bool) {
+// It may no longer be ready if some of its output hasn't been heard. `is_behind` says that some is
+// unread, and `unfinished` has the positions of the phrases on lines that haven't ended.
+pub fn Translator.advance(edit self, now: Duration, is_behind: Bool, unfinished: [Size] = []) {
+  require unfinished.all(index => index < @rules.phrases.size)
+
+  spec may_have_left = is_behind
+    or any index in unfinished { (old @rules).phrases[index].from is :ready }
+
   // The service is only told to reload while it's known to be ready, and never after a stop
   // request.
   claim before Service.signal(sent) {
     if is_reload_signal(old @rules.rows, sent) {
-      old @state is :ready and not is_behind and old @stop_requested_at is none
+      old @state is :ready and not may_have_left and old @stop_requested_at is none
     }
   }
 
@@ -287,7 +293,7 @@ pub fn Translator.advance(edit self, now: Duration, is_behind: Bool) {
   // Nothing stays held while the service is known to be ready, or past a stop's wait. If it may no
   // longer be ready, only a reload waits, with what's behind it.
   claim if @state is :ready and @ledger.held.first() is some(first) {
-    is_behind and first.delivery is :reload(_)
+    may_have_left and first.delivery is :reload(_)
   }
 
   claim if @stop_requested_at is some(at) and now >= at + @rules.stop_wait {
@@ -304,9 +310,9 @@ pub fn Translator.advance(edit self, now: Duration, is_behind: Bool) {
 
   // The oldest held signal is sent if the service is ready, or if it's a stop whose wait is over.
   spec is_wait_over = old @stop_requested_at is some(since) and now >= since + old @rules.stop_wait
-  spec is_in_doubt = is_behind and (old @ledger.held).first()?.delivery is some(:reload(_))
+  spec must_wait = may_have_left and (old @ledger.held).first()?.delivery is some(:reload(_))
   spec must_send =
-    (old @state is :ready and not is_in_doubt) or (is_wait_over and old @state is not :stopping)
+    (old @state is :ready and not must_wait) or (is_wait_over and old @state is not :stopping)
   claim if must_send and (old @ledger.held).first() is some(first) {
     any Service.signal(sent) returned _ { sent == first.delivery.signal() }
   }
@@ -343,7 +349,8 @@ pub fn Translator.advance(edit self, now: Duration, is_behind: Bool) {
     count_logged(@ledger, kind) == count_logged(old @ledger, kind) + count_sent(kind)
   }
 
-  while @ledger.held.first() is some(oldest) and @is_due(oldest.delivery, now, is_behind) {
+  is_in_doubt = is_behind or unfinished.any(index => @rules.phrases[index].from is :ready)
+  while @ledger.held.first() is some(oldest) and @is_due(oldest.delivery, now, is_in_doubt) {
     invariant if @stop_requested_at is none {
       @state == old @state or (old @state is :ready and @state is :reloading)
     }
@@ -375,10 +382,10 @@ pub fn Translator.advance(edit self, now: Duration, is_behind: Bool) {
 }
 
 // Whether a held signal has to be settled now. After a stop request, only a stop can be held.
-fn Translator.is_due(self, delivery: Delivery, now: Duration, is_behind: Bool) -> Bool {
+fn Translator.is_due(self, delivery: Delivery, now: Duration, is_in_doubt: Bool) -> Bool {
   match @state {
     :starting | :reloading => @release_time() is some(release) and now >= release
-    :ready => not (is_behind and delivery is :reload(_))
+    :ready => not (is_in_doubt and delivery is :reload(_))
     :stopping => true
   }
 }
