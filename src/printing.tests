@@ -108,6 +108,30 @@ test "a reload doesn't wait for an unfinished line with no phrase that leads out
   expect play_when_ready(old_service, [says(text), hup]).got == [[], [:hup]]
 }
 
+test "a reload that ends on the line that began it is heard to end" {
+  expect play_when_ready(old_service, [says("rereading... configuration loaded\n"), hup]).got
+    == [[], [:hup]]
+
+  steps = [says("rereading... "), hup, says("configuration loaded"), says("\n")]
+  expect play_when_ready(old_service, steps).got == [[], [], [], [:hup]]
+}
+
+test "only the text after the last occurrence of the winning phrase can end a reload" {
+  rest = "configuration loaded, rereading\n"
+  start = each("", "rereading... ")
+  expect play_when_ready(old_service, [says(start + rest), hup, says("configuration loaded\n")]).got
+    == [[], [], [:hup]]
+
+  steps = [says("rereading... "), hup, says(rest), says("configuration loaded\n")]
+  expect play_when_ready(old_service, steps).got == [[], [], [], [:hup]]
+}
+
+test "a phrase inside the winning one doesn't end the reload, but one after it does" {
+  rules = old_service + "ready -> reloading \"not ready\"\nreloading -> ready \"ready\"\n"
+  expect play_when_ready(rules, [says("not ready\n"), hup]).got == [[], []]
+  expect play_when_ready(rules, [says("not ready... ready\n"), hup]).got == [[], [:hup]]
+}
+
 // What follows compares drawn runs with a plain reading of README.md. The model keeps each line
 // whole, and uses none of the wrapper's logic.
 
