@@ -162,7 +162,7 @@ fn drawn_table() -> Text {
 // Stopping is rare, since nothing comes after it.
 fn draw_word(edit rng: random.Rng) -> Str {
   if rng.below(100) == 0 { return "bye" }
-  words = ["\n", "\n", "\n", "\n", "up", "up", "ok", "ok", "not ok", "busy", "down", "... "]
+  words = ["\n", "\n", "up\n", "ok\n", "ok\n", "up", "ok", "not ok", "busy", "down", "... "]
   words[rng.below(words.size)]
 }
 
@@ -200,7 +200,12 @@ fn winner(state: State, line: Str) -> Phrase? {
 }
 
 fn Model.hear(edit self, line: Str) {
-  if winner(@state, line) is some(phrase) { @state = phrase.to }
+  phrase = winner(@state, line) else return
+  @state = phrase.to
+  if phrase.from is :ready and phrase.to is :reloading | :starting {
+    after = line.split_text(phrase.text).last() else panic("a split has at least one part")
+    if winner(@state, after) is some(second) { @state = second.to }
+  }
 }
 
 // Returns what the service should get in this step.
