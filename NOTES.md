@@ -16,8 +16,8 @@ None.
 6. A table with a gap never starts my service.
 
 ## Other rules
-- A line of output counts once its line break arrives, and changes the state at most once, by the
-  first phrase in the table that leads out of the current state. Phrases are case-sensitive.
+- Phrases are case-sensitive, and a line may be of any length. Only a line that finds the service ready
+  when it ends can change the state twice.
 - Held signals leave oldest first. Those behind a reload wait until it has been sent and the service is
   ready again, even if that reload is itself waiting for an unfinished line or an unread stream.
 - Both stop limits count from the first stop request. `stop-wait` limits how long it's held, and

@@ -2,6 +2,7 @@
 // of any shape. The model uses none of their logic, so don't have it call theirs.
 import random
 import ./ledger { DropReason, Outcome }
+import ./phrases { Scanner }
 import ./signal_table { Action, Delivery, Draft, Phrase, Row, State }
 import ./signals { Signal }
 import ./translator { Service, Translator }
@@ -44,8 +45,10 @@ const changes: List<(State, State)> = [
   (:reloading, :stopping),
 ]
 
+fn wording(change: (State, State)) -> Text { "{change.0} to {change.1}" }
+
 fn draft_with(rows: List<Row>) -> Draft {
-  phrases = changes.map(((from, to)) => Phrase { from, to, text: "{from} to {to}" })
+  phrases = changes.map(((from, to)) => Phrase { from, to, text: wording((from, to)) })
   Draft { rows, phrases, stop_wait, stop_limit }
 }
 
@@ -179,12 +182,16 @@ fn Model.hold(self, ready: Action) -> Request {
   if earlier is some(at) { Request { outcome: :merged(:held(at + 1)) } } else { Request { wanted } }
 }
 
-fn Model.hear(edit self, line: [Size]) {
-  for index, (from, to) in changes {
-    if line.has(index) and from == @state {
-      @state = to
-      return
-    }
+fn Model.winner(self, line: Str) -> (State, State)? {
+  changes.first_where(change => change.0 == @state and line.contains(wording(change)))
+}
+
+fn Model.hear(edit self, line: Str) {
+  change = @winner(line) else return
+  @state = change.1
+  if change is (:ready, :reloading | :starting) {
+    after = line.split_text(wording(change)).last() else panic("a split has at least one part")
+    if @winner(after) is some(second) { @state = second.1 }
   }
 }
 
@@ -230,7 +237,7 @@ fn play(seed: Int) -> Translator {
   var rng = random.new(seed)
   rows = random_rows(edit rng)
   var wrapper = Translator.new(draft_with(rows).checked()), model = Model { rows }
-  var recorder = Recorder {}
+  var recorder = Recorder {}, scanner = Scanner.new(changes.map(wording))
 
   with Service = edit recorder {
     for _ in 0..60 {
@@ -242,15 +249,17 @@ fn play(seed: Int) -> Translator {
           wrapper.receive(signal, model.now)
         }
         35..=59 => {
-          var line = List<Size>()
-          for index in 0..changes.size {
+          var said = List<Text>()
+          for index, change in changes {
             if rng.below(if index < 2 { 2 } else if index < 6 { 6 } else { 40 }) == 0 {
-              line.push(index)
+              said.push(wording(change))
             }
           }
 
-          model.hear(line)
-          wrapper.hear(line)
+          rng.shuffle(edit said)
+          text = said.join(if rng.below(2) == 0 { "" } else { "... " })
+          model.hear(text)
+          for line in scanner.scan("{text}\n") { wrapper.hear(line) }
         }
         60..=94 => {
           model.is_behind = rng.below(5) == 0

@@ -1,5 +1,6 @@
 // Plays generated histories against generated tables, and judges each from the service's side.
 import ./ledger { Entry }
+import ./phrases { Found }
 import ./signal_table { State }
 import ./signals { Signal }
 import ./table_file
@@ -120,7 +121,7 @@ test "no history harms the service or escapes the account" (choices: Choices, st
       }
       :announces(change) => {
         if Service.state == change.from { Service.state = change.to }
-        wrapper.hear([Int(change)])
+        wrapper.hear([Found { index: Int(change), start: 0 }])
       }
       :round_ends => {
         wrapper.advance(now, is_behind: false)

@@ -3,7 +3,7 @@
 import net
 import tasks
 import ./backlog { Backlog, Stream }
-import ./phrases { Scanner }
+import ./phrases { Line, Scanner }
 
 // With this backlog a stream is left unread, so that a slow reader holds up the service, as it
 // would without the wrapper.
@@ -15,9 +15,6 @@ const max_backlog = 16 << 20
 // The most that Linux lets an ordinary process put in a pipe, and that one read returns.
 const max_pipe_bytes = 1 << 20
 const chunk_bytes = 64 << 10
-
-// The positions in the table of the phrases that a line contains.
-pub type Line = List<Size>
 
 type Progress =
   | caught_up  // All that was in the pipe at the last look has been read.

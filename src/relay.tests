@@ -2,6 +2,7 @@
 import exec { FakeChildren, FakeExec, FakeStreams, Script, ScriptStep, Scripts }
 import unix { Children }
 import ./backlog { Backlogs }
+import ./phrases { Found }
 import ./process { Process }
 
 with Exec, Scripts = FakeExec.new(),
@@ -9,8 +10,8 @@ with Exec, Scripts = FakeExec.new(),
   Net = FakeStreams.new(),
   Backlog = Backlogs.new()
 
-const ready: Line = [0]
-const rereading: Line = [1]
+const ready: Line = [Found { index: 0, start: 0 }]
+const rereading: Line = [Found { index: 1, start: 0 }]
 
 // Returns a service that has already printed all of this.
 fn service_after(steps: List<ScriptStep>) -> Process {

@@ -1,6 +1,7 @@
 // Decides what becomes of each signal. It's told what happened and when, and it reaches the service
 // only through the port below.
 import ./ledger { Arrival, Ledger, Outcome }
+import ./phrases { Found }
 import ./signal_table { Delivery, Row, SignalTable, State, is_reload_signal }
 import ./signals { Signal }
 
@@ -245,24 +246,68 @@ fn Translator.deliver(edit self, delivery: Delivery, now: Duration) -> Outcome {
   :delivered(delivery.signal(), now)
 }
 
-// Takes in a line of output, given as the positions in the table of the phrases that it contains,
-// in order. This releases nothing, since the next line may already say that it's no longer safe.
-pub fn Translator.hear(edit self, found: [Size]) {
-  require found.all(index => index < @rules.phrases.size)
+// Takes in a line of output. This releases nothing, since the next line may already say that it's
+// no longer safe.
+pub fn Translator.hear(edit self, line: [Found]) {
+  require line.all(found => found.index < @rules.phrases.size)
 
   claim identical(self, Translator { ..old self, state: @state })
 
-  // The state changes by the first of these phrases that leads out of it, and otherwise stays.
-  claim if found.all(index => @rules.phrases[index].from != old @state) { @state == old @state }
-  claim every at, index in found {
-    if @rules.phrases[index].from == old @state
-        and found[..at].all(earlier => @rules.phrases[earlier].from != old @state) {
-      @state == @rules.phrases[index].to
+  // The state changes by the line's winning phrase, and stays if it has none. If that takes a ready
+  // service to reloading or starting, the text after the phrase is judged once more.
+  claim if line.all(found => not leads_out(@rules, old @state, found, 0)) { @state == old @state }
+  claim every at, first in line {
+    if wins(@rules, old @state, line, at, 0) {
+      phrase = @rules.phrases[first.index]
+      end = first.start + phrase.text.size
+      if old @state is :ready
+          and phrase.to is :reloading | :starting
+          and line.any(found => leads_out(@rules, phrase.to, found, end)) {
+        every later, second in line {
+          if wins(@rules, phrase.to, line, later, end) { @state == @rules.phrases[second.index].to }
+        }
+      } else {
+        @state == phrase.to
+      }
     }
   }
 
-  if found.first_where(index => @rules.phrases[index].from == @state) is some(index) {
-    @state = @rules.phrases[index].to
+  // A service that says it's no longer ready only counts as ready if it then says so again.
+  claim if old @state is :ready
+      and @state is :ready
+      and line.any(found => @rules.phrases[found.index].from is :ready) {
+    any left in line {
+      phrase = @rules.phrases[left.index]
+      phrase.from is :ready and any back in line {
+        @rules.phrases[back.index].to is :ready and back.start >= left.start + phrase.text.size
+      }
+    }
+  }
+
+  was_ready = @state is :ready
+  end = @follow_phrase(line, from_byte: 0) else return
+  if was_ready and @state is :reloading | :starting { _ = @follow_phrase(line, from_byte: end) }
+}
+
+// Judges the text of a line from that byte on. Returns where the winning phrase ends, if any.
+fn Translator.follow_phrase(edit self, line: [Found], from_byte: Int) -> Int? {
+  winner = try line.first_where(found => {
+    found.start >= from_byte and @rules.phrases[found.index].from == @state
+  })
+
+  phrase = @rules.phrases[winner.index]
+  @state = phrase.to
+  winner.start + phrase.text.size
+}
+
+spec fn leads_out(rules: SignalTable, state: State, found: Found, from_byte: Int) -> Bool {
+  found.start >= from_byte and rules.phrases.get(found.index)?.from == state
+}
+
+// Whether this is the first of the phrases from that byte on that lead out of the state.
+spec fn wins(rules: SignalTable, state: State, line: [Found], at: Int, from_byte: Int) -> Bool {
+  every other, found in line {
+    other > at or leads_out(rules, state, found, from_byte) == (other == at)
   }
 }
 

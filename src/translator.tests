@@ -2,10 +2,10 @@ import ./table_file
 
 const example: Str = embed "../example/old-service.table"
 
-// The positions of the example's phrases.
-const accepting: Size = 0
-const loaded: Size = 1
-const shutting_down: Size = 2
+// The example's phrases, each at a place in the line that's clear of the others.
+const accepting = Found { index: 0, start: 0 }
+const loaded = Found { index: 1, start: 30 }
+const shutting_down = Found { index: 2, start: 60 }
 
 type FakeService { got: List<Signal> = [], kills: Int = 0, refuses: Bool = false }
 
@@ -29,7 +29,7 @@ fn Translator.gets(edit self, incoming: [Signal], now: Duration) {
   }
 }
 
-fn Translator.prints(edit self, phrase: Size, now: Duration) {
+fn Translator.prints(edit self, phrase: Found, now: Duration) {
   @hear([phrase])
   @advance(now, is_behind: false)
 }
@@ -135,7 +135,7 @@ test "a service that stops by itself has no limit until a stop is requested" {
   expect translator.outcomes() == [:dropped(:service_stopping), :merged(:stop_under_way)]
 }
 
-test "a line changes the state once, and only from the state that its phrase names" {
+test "a line changes a starting service once, and only by a phrase for that state" {
   var translator = starting()
   translator.prints(loaded, 1s)
   expect translator.state == :starting
