@@ -58,7 +58,7 @@ pub fn is_reload_signal(rows: [Row], signal: Signal) -> Bool {
 }
 
 // A line of output that contains `text` moves the service from one state to another.
-pub data Phrase { from: State, to: State, text: Text } where from != :stopping
+pub data Phrase { from: State, to: State, text: Text } where from != :stopping and from != to
 
 // A table as it was written, which may have gaps.
 pub data Draft {
