@@ -132,6 +132,12 @@ test "a phrase inside the winning one doesn't end the reload, but one after it d
   expect play_when_ready(rules, [says("not ready... ready\n"), hup]).got == [[], [:hup]]
 }
 
+test "every line of a write that takes several reads is heard, in order" {
+  burst = "accepting connections\n" + "{"x".repeat(99)}\n".repeat(1000)
+  expect play(old_service, [hup, says(burst + "rereading\n")]).got == [[], []]
+  expect play(old_service, [hup, says(burst)]).got == [[], [:hup]]
+}
+
 // What follows compares drawn runs with a plain reading of README.md. The model keeps each line
 // whole, and uses none of the wrapper's logic.
 

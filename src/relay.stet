@@ -39,10 +39,16 @@ pub fn Relay.listen(edit self, is_urgent: Bool) -> List<Line> {
   // A stream only counts as caught up if it has just been read.
   claim every at in 0..@sources.size { is_current(@sources[at]) }
 
+  // Every line that was read is reported once, and those that had been left waiting come first.
+  claim Relay.read.calls.size >= @sources.size
+    and result
+      == lines_of_reads(@sources.size, Relay.read.calls.size) + lines_of_reads(0, @sources.size)
+
   var recent = List<Line>()
   for index in 0..@sources.size {
     // Reading one stream leaves the other as it was. Without these invariants the proof is slow.
     invariant every at in 0..index { is_current(@sources[at]) }
+    invariant Relay.read.calls.size == index and recent == lines_of_reads(0, index)
 
     recent.append(@read(index, usual_backlog))
   }
@@ -53,11 +59,17 @@ pub fn Relay.listen(edit self, is_urgent: Bool) -> List<Line> {
   var older = List<Line>()
   for index in 0..@sources.size {
     invariant every at in 0..@sources.size { is_current(@sources[at]) }
+    invariant Relay.read.calls.size >= @sources.size and recent == lines_of_reads(0, @sources.size)
+    invariant older == lines_of_reads(@sources.size, Relay.read.calls.size)
 
     if @sources[index].progress is :behind { older.append(@read(index, max_backlog)) }
   }
 
   older + recent
+}
+
+spec fn lines_of_reads(from: Int, to: Int) -> [Line] {
+  Relay.read.calls[from..to].flat_map(call => call.result else [])
 }
 
 spec fn is_current(source: Source) -> Bool {
@@ -69,6 +81,22 @@ fn Relay.read(edit self, index: Size, limit: Int) -> List<Line> {
   claim is_current(@sources[index])
   claim @sources.size == old @sources.size
   claim every at in 0..@sources.size { at == index or identical(@sources[at], old @sources[at]) }
+
+  // The scanner gets what each read brought, and then a line break if the stream has just closed.
+  spec was_open = old @sources[index].progress is :caught_up | :behind
+  claim Scanner.scan.calls.size
+    == Net.read_some.calls.size
+      + if was_open and @sources[index].progress is :ended { 1 } else { 0 }
+  claim before Scanner.scan(_, bytes) {
+    if Scanner.scan.calls.size < Net.read_some.calls.size {
+      last Net.read_some(_, chunk, _) returned _ and bytes == chunk
+    } else {
+      bytes == "\n".bytes
+    }
+  }
+
+  // Every line that the scanner finds is reported once, in order.
+  claim result == Scanner.scan.calls.flat_map(call => call.result else [])
 
   // A stream is only given up on when the system says that it's over.
   claim if @sources[index].progress is :ended | :finished {

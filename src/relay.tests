@@ -1,5 +1,6 @@
 // No task writes the backlog in these tests, so the reader has stalled until a test takes a piece.
 import exec { FakeChildren, FakeExec, FakeStreams, Script, ScriptStep, Scripts }
+import random
 import unix { Children }
 import ./backlog { Backlogs }
 import ./phrases { Found }
@@ -94,4 +95,32 @@ test "streams that are joined are heard and passed on as one" {
 
   for _ in 0..2 { _ = relay.listen(is_urgent: false) }
   expect relay.is_finished() and not relay.has_lost_output()
+}
+
+// A line's padding shows in where its phrase starts, so no two lines of a stream look alike.
+fn draw_lines(edit rng: random.Rng, index: Size) -> List<Line> {
+  var start = 0
+  List.filled_by(1 + rng.below(12), _ => {
+    start += 1 + rng.below(if rng.below(2) == 0 { 10 } else { chunk_bytes })
+    [Found { index, start }]
+  })
+}
+
+fn printed(lines: [Line], phrase: Str) -> Text {
+  lines.map(line => "{" ".repeat(line[0].start)}{phrase}\n").join("")
+}
+
+test "each stream's lines are heard once and in order, however many reads they take" (seed: Int) {
+  var rng = random.new(seed)
+  output = draw_lines(edit rng, 0)
+  errors = draw_lines(edit rng, 1)
+  service =
+    service_after([:stdout(printed(output, "ready")), :stderr(printed(errors, "rereading"))])
+
+  var relay = relay_for(service), heard = List<Line>()
+  if rng.below(2) == 0 { fill_backlog(usual_backlog) }
+  for _ in 0..10 { heard.append(relay.listen(is_urgent: rng.below(2) == 0)) }
+  for _ in 0..10 { heard.append(relay.listen(is_urgent: true)) }
+  expect heard.filter(line => line[0].index == 0) == output
+  expect heard.filter(line => line[0].index == 1) == errors
 }

@@ -6,6 +6,7 @@ import ./backlog { Backlog, Backlogs }
 import ./closing_log { Report }
 import ./inbox { Inbox }
 import ./outlet { Outlets }
+import ./phrases { Line }
 import ./process { CannotStart, Exit, Process }
 import ./relay { Relay }
 import ./signal_table { SignalTable }
@@ -92,6 +93,12 @@ fn Supervisor.watch(edit self, service: Process, edit relay: Relay, edit signals
   claim before Translator.advance { Translator.hear.calls.size == count_lines() }
   claim before Inbox.take_all { Translator.hear.calls.size == count_lines() }
 
+  // They're heard just as they were read, and in that order.
+  claim never uses Translator.hear except [Supervisor.hear_all]
+  claim before Supervisor.hear_all(_, lines) {
+    last Relay.listen returned answer and answer == lines
+  }
+
   // The limits are measured by the clock's latest reading.
   claim before Translator.advance(_, now, _) { last Supervisor.now returned time and now == time }
 
@@ -113,7 +120,7 @@ fn Supervisor.watch(edit self, service: Process, edit relay: Relay, edit signals
     // Everything that has happened is taken in before a held signal is released. Signals come last,
     // so that a stop which was sent before the ready phrase still cancels a held reload.
     has_signals = @has_signals(edit signals)
-    for line in relay.listen(is_urgent: has_signals) { @translator.hear(line) }
+    @hear_all(relay.listen(is_urgent: has_signals))
     if @exit is none and service.exit() is some(exit) {
       @exit = exit
       @translator.end()
@@ -178,6 +185,13 @@ fn Supervisor.wait(self, service: Process, relay: Relay, edit signals: Inbox) {
 }
 
 fn idle() { _ = tasks.sleep(forever) }
+
+fn Supervisor.hear_all(edit self, lines: [Line]) {
+  claim before Translator.hear(_, line) { line == lines[Translator.hear.calls.size] }
+  claim Translator.hear.calls.size == lines.size
+
+  for line in lines { @translator.hear(line) }
+}
 
 fn Supervisor.receive_all(edit self, arrived: [Signal]) {
   claim before Translator.receive(_, signal, now) {

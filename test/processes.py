@@ -107,6 +107,22 @@ def test_a_phrase_does_not_overtake_one_on_a_stream_that_is_held_up():
     expect_reload_to_wait("say('rereading'); stall(); say('is ready'); say('rereading', 2); time.sleep(0.2)")
 
 
+def test_every_line_of_one_write_to_an_enlarged_pipe_is_heard_in_order():
+    for last_line, reloads in ((b"rereading\n", 0), (b"", 1)):
+        code = f"""
+fcntl.fcntl(1, fcntl.F_SETPIPE_SZ, 1 << 20)
+pause()
+os.write(1, b"is ready\\n" + (b"x" * 99 + b"\\n") * 1000 + {last_line})
+if {reloads}: signal.sigtimedwait([signal.SIGUSR1], 20)
+time.sleep(0.5)"""
+        with wrapper(code) as process:
+            process.send_signal(signal.SIGHUP)
+            open("go", "w").close()
+            assert process.wait(30) == 0 and f"1 received: {reloads} delivered" in read("log")
+        for name in ("go", "log"):
+            os.remove(name)
+
+
 def peak_memory(process):
     return int(re.search(r"VmHWM:\s+(\d+) kB", read(f"/proc/{process.pid}/status"))[1]) << 10
 
