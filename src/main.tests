@@ -1,5 +1,7 @@
 // These tests run the real main on a simulated machine. The scripts in test/ use real processes.
 import exec { Script, ScriptStep }
+import random
+import sim
 import tasks
 import unix { SignalKind }
 import server/scenarios {
@@ -96,6 +98,73 @@ test "a service that never gets ready is told to stop, and then killed" {
       "the stop limit ran out",
       "the service was ended by KILL",
     ]
+  })
+}
+
+// Runs a service that ignores its stop, with these limits.
+fn with_limits(wait: Duration, limit: Duration, steps: List<ScriptStep>, scene: fn(HostProcess)) {
+  sim.set_max_delay(0ms)
+  rules = example
+    .replace("stop-wait  5s", "stop-wait {wait.ms()}ms")
+    .replace("stop-limit 10s", "stop-limit {limit.ms()}ms")
+  scenarios.run(main, autostart: false, files: [("rules", rules.bytes)], () => {
+    Exec.register("service", Script { steps: steps + [:sleep(forever)], ignores_signals: true })
+    wrapper = start_command("run --table rules service")
+    _ = tasks.sleep(1s)
+    scene(wrapper)
+  })
+}
+
+// Expects the service to get this signal at that time, to within a millisecond.
+fn expect_signal_at(time: MonotonicTime, signal: SignalKind) {
+  _ = tasks.sleep(time - 1ms - Clock.monotonic())
+  expect not Exec.signals.has(signal)
+  _ = tasks.sleep(2ms)
+  expect Exec.signals.last() == signal
+}
+
+test "limits of less than a second are kept, with nothing else to wake the wrapper" {
+  with_limits(200ms, 500ms, [], wrapper => {
+    asked_at = Clock.monotonic()
+    wrapper.signal(:term)
+    expect_signal_at(asked_at + 200ms, :winch)
+    expect_signal_at(asked_at + 500ms, :kill)
+    expect wrapper.wait_for_exit(1ms) == 137 and Exec.signals == [:winch, :kill]
+  })
+}
+
+test "the wrapper leaves 2 s after the stop limit, even if the kill has no effect" {
+  with_limits(200ms, 500ms, [], wrapper => {
+    wrapper.signal(:term)
+    _ = tasks.sleep(400ms)
+    Exec.signal.answer_next(:done)
+    expect wrapper.wait_for_exit(2099ms) is none and wrapper.wait_for_exit(2ms) == 137
+    expect wrapper.stderr().contains("wasn't seen to end")
+  })
+}
+
+// From a few milliseconds to a few hours, with each order of size as likely as another.
+fn draw_time(edit rng: random.Rng) -> Duration {
+  Duration.from_ms(5 + rng.below(Int(10).pow(1 + rng.below(7))))
+}
+
+test "a stop keeps limits of any length, whatever wakes the wrapper meanwhile" (seed: Int) {
+  var rng = random.new(seed)
+  wait = draw_time(edit rng)
+  limit = wait + draw_time(edit rng)
+
+  // The output comes just before a limit, so that any wait after it would pass that limit.
+  outputs: List<Text> = ["", "working\n", "accepting connections... ", "x".repeat(100_000)]
+  output = outputs[rng.below(outputs.size)]
+  printed_at = 1s + (if rng.below(2) == 0 { wait } else { limit }) - 2ms
+  with_limits(wait, limit, [:sleep(printed_at), :stdout(output)], wrapper => {
+    asked_at = Clock.monotonic()
+    wrapper.signal(:term)
+    _ = tasks.sleep(wait - 3ms)
+    if rng.below(2) == 0 { wrapper.signal([SignalKind.term, :hup, :quit][rng.below(3)]) }
+    expect_signal_at(asked_at + wait, :winch)
+    expect_signal_at(asked_at + limit, :kill)
+    expect wrapper.wait_for_exit(1ms) == 137 and Exec.signals == [:winch, :kill]
   })
 }
 

@@ -173,6 +173,9 @@ fn Supervisor.time_left(self, now: Duration) -> Duration {
 }
 
 fn Supervisor.wait(self, service: Process, relay: Relay, edit signals: Inbox) {
+  // The time that's left is worked out from the clock's latest reading.
+  claim before Supervisor.time_left(_, now) { last Supervisor.now returned time and now == time }
+
   time_left = @time_left(@now())
 
   // A source that has ended would return at once in every round.
