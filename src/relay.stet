@@ -146,6 +146,10 @@ fn Relay.read(edit self, index: Size, limit: Int) -> List<Line> {
 
 // The positions in the table of the phrases that have been read on lines that haven't ended.
 pub fn Relay.unfinished(self) -> List<Size> {
+  claim every source in @sources {
+    every index in source.scanner.unfinished() { result.has(index) }
+  }
+
   @sources.flat_map(source => source.scanner.unfinished())
 }
 
