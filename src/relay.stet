@@ -44,11 +44,19 @@ pub fn Relay.listen(edit self, is_urgent: Bool) -> List<Line> {
     and result
       == lines_of_reads(@sources.size, Relay.read.calls.size) + lines_of_reads(0, @sources.size)
 
+  // That keeps each stream's order, since one that has given lines isn't read again.
+  claim before Relay.read(_, index, _) {
+    every Relay.read(_, other, _) returned lines { other != index or lines.is_empty() }
+  }
+
   var recent = List<Line>()
   for index in 0..@sources.size {
     // Reading one stream leaves the other as it was. Without these invariants the proof is slow.
     invariant every at in 0..index { is_current(@sources[at]) }
     invariant Relay.read.calls.size == index and recent == lines_of_reads(0, index)
+    invariant every Relay.read(_, other, _) returned lines {
+      other < index and (lines.is_empty() or @sources[other].progress is not :behind)
+    }
 
     recent.append(@read(index, usual_backlog))
   }
@@ -61,6 +69,11 @@ pub fn Relay.listen(edit self, is_urgent: Bool) -> List<Line> {
     invariant every at in 0..@sources.size { is_current(@sources[at]) }
     invariant Relay.read.calls.size >= @sources.size and recent == lines_of_reads(0, @sources.size)
     invariant older == lines_of_reads(@sources.size, Relay.read.calls.size)
+    invariant every Relay.read(_, other, _) returned lines {
+      lines.is_empty()
+        or other < index
+        or (other < @sources.size and @sources[other].progress is not :behind)
+    }
 
     if @sources[index].progress is :behind { older.append(@read(index, max_backlog)) }
   }
@@ -79,6 +92,7 @@ spec fn is_current(source: Source) -> Bool {
 
 fn Relay.read(edit self, index: Size, limit: Int) -> List<Line> {
   claim is_current(@sources[index])
+  claim if @sources[index].progress is :behind { result.is_empty() }
   claim @sources.size == old @sources.size
   claim every at in 0..@sources.size { at == index or identical(@sources[at], old @sources[at]) }
 
