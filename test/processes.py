@@ -190,6 +190,20 @@ def test_a_flood_of_phrases_does_not_hold_up_a_stop():
         expect_kill_at_limit(process, 137, leaves_after=GRACE)
 
 
+def test_a_line_that_never_ends_holds_a_reload_but_takes_no_memory_and_does_not_hold_up_a_stop():
+    code = """
+os.write(1, b"is ready\\nrereading... "); open("paused", "w").close()
+while True: os.write(1, b"is ready" * 8192)"""
+    with wrapper(code, stdout=subprocess.DEVNULL) as process:
+        wait_until(lambda: os.path.exists("paused"))
+        process.send_signal(signal.SIGHUP)
+        time.sleep(1)
+        assert peak_memory(process) < 64 << 20
+        expect_kill_at_limit(process, 137, leaves_after=GRACE)
+    assert "while ready: dropped because a stop request canceled it" in read("log")
+    assert re.search(r"#2 TERM at \S+ while ready: delivered", read("log"))
+
+
 def test_a_suspended_service_is_killed_at_the_limit():
     with wrapper("serve()") as process:
         wait_until_ready()
