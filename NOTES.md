@@ -1,7 +1,11 @@
 # Notes
 
 ## Open questions about the spec
-None.
+- A line changes the state twice at most, so a third phrase on it is ignored. If "rereading" comes before
+  "shutting down" in the table, "rereading... configuration loaded, shutting down" leaves the service
+  ready, and a held reload is then sent. Should the rest of such a line be judged too?
+- A reload doesn't wait for an unfinished line that only has a phrase which ends a reload. If that line
+  then ends, the new reload counts as over, and another can be sent. Should it wait for that line too?
 
 ## Rules that must always hold
 1. My service is never told to reload unless it's ready. Nor is it once the wrapper has read a phrase
