@@ -143,9 +143,9 @@ test "the wrapper leaves 2 s after the stop limit, even if the kill has no effec
   })
 }
 
-// From a few milliseconds to a few hours, with each order of size as likely as another.
+// Up to five minutes, with each order of size as likely as another. Hours are slow to simulate.
 fn draw_time(edit rng: random.Rng) -> Duration {
-  Duration.from_ms(5 + rng.below(Int(10).pow(1 + rng.below(7))))
+  Duration.from_ms(5 + rng.below(3 * Int(10).pow(1 + rng.below(5))))
 }
 
 test "a stop keeps limits of any length, whatever wakes the wrapper meanwhile" (seed: Int) {
