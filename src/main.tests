@@ -123,12 +123,13 @@ fn expect_signal_at(time: MonotonicTime, signal: SignalKind) {
   expect Exec.signals.last() == signal
 }
 
-test "limits of less than a second are kept, with nothing else to wake the wrapper" {
-  with_limits(200ms, 500ms, [], wrapper => {
+test "short and long limits are kept, with nothing else to wake the wrapper" {
+  (wait, limit) = each((200ms, 500ms), (1h, 2h))
+  with_limits(wait, limit, [], wrapper => {
     asked_at = Clock.monotonic()
     wrapper.signal(:term)
-    expect_signal_at(asked_at + 200ms, :winch)
-    expect_signal_at(asked_at + 500ms, :kill)
+    expect_signal_at(asked_at + wait, :winch)
+    expect_signal_at(asked_at + limit, :kill)
     expect wrapper.wait_for_exit(1ms) == 137 and Exec.signals == [:winch, :kill]
   })
 }
