@@ -1,36 +1,44 @@
 # Notes
 
 ## Open questions about the spec
-- A line changes the state twice at most, so a third phrase on it is ignored. If "rereading" comes before
-  "shutting down" in the table, "rereading... configuration loaded, shutting down" leaves the service
-  ready, and a held reload is then sent. Should the rest of such a line be judged too?
-- A reload doesn't wait for an unfinished line that only has a phrase which ends a reload. If that line
-  then ends, the new reload counts as over, and another can be sent. Should it wait for that line too?
+- A timeout counts from when the wrapper hears the line that enters its state. No timeout counts while the
+  service is ready, so a reader that's 256 KiB behind can keep "shutting down" unheard, and its timeout
+  unstarted, until that reader moves or a signal comes. Should the wrapper read on there too?
 
 ## Rules that must always hold
 1. My service is never told to reload unless it's ready. Nor is it once the wrapper has read a phrase
-   that takes it out of ready, even on an unfinished line, until it's ready again.
+   that takes it out of ready, even on an unfinished line, until it's ready again. A `ready` timeout
+   is my word that it's ready.
 2. A held reload is delivered once when the service is known to be ready, however many were merged
-   into it, and wherever its output was cut into pieces.
+   into it, and wherever its output was cut into pieces. It waits while an unfinished line has a phrase
+   that would end it.
 3. Once I ask for a stop, no reload is delivered, not even one that was already held.
 4. A stop never waits beyond its limit, whatever the service does and whoever reads its output. No
    unfinished line delays a stop.
 5. Every signal that was observed is in the closing log once, as delivered, merged or dropped, and
    "delivered" means that it was really sent.
 6. A table with a gap never starts my service.
+7. A timeout never fires early, or once my service has ended or printed a whole line that takes it out
+   of that state.
+8. A timeout that's due fires once, and is in the closing log once. It only waits for the lines and
+   signals that have already arrived, and for a reader that has left 16 MiB unread.
+9. No timeout delays a stop, or lets a reload through after a stop request.
 
 ## Other rules
 - Phrases are case-sensitive, and a line may be of any length. Only a line that finds the service ready
   when it ends can change the state twice.
 - Held signals leave oldest first. Those behind a reload wait until it has been sent and the service is
   ready again, even if that reload is itself waiting for an unfinished line or an unread stream.
-- Both stop limits count from the first stop request. `stop-wait` limits how long it's held, and
-  `stop-limit` how long the service may take to obey it.
+- Both stop limits count from the first stop request, which may be a `stop` timeout. `stop-wait` limits
+  how long it's held, and `stop-limit` how long the service may take to obey it.
+- A `stop` timeout whose signal the system won't send leaves the state as it was. It's still a stop
+  request, and the exit code is still 124.
+- A timeout is logged at the time that it fired, and after a signal that arrived at the same time.
 - If a stop cancels a held signal #N, those that merged into it stay "merged into #N", and #N is logged
   as dropped.
 - After a stop request, nothing but a stop is held. A `send` cell still applies.
 - If the service begins to stop while signals are held, a held stop is merged and the rest are dropped.
-  A service that stops by itself has no limit until a stop is requested.
+  A service that stops by itself has no limit until a stop is requested, or `timeout stopping` fires.
 - Signals go to the service's own process, and not to its group. One that the system won't send is
   logged as dropped.
 - When the service ends, the processes that it left behind are killed. If the wrapper is killed, so
@@ -38,8 +46,9 @@
 - Quick repeats of a signal, even a real-time one, may be observed as one. Signals that arrive together
   may be logged in either order. Those that arrive while the log is written aren't observed.
 - Some signals are never observed and can't have a row. CHLD, PIPE, URG and XFSZ are ignored. STOP, TTIN
-  and TTOU suspend the wrapper, and no limit is enforced until it's continued. KILL, ABRT, STKFLT, the
-  faults, and 32 and 33 kill it. HUP is observed even under nohup.
+  and TTOU suspend the wrapper, and no limit or timeout is enforced until it's continued, though their
+  time runs on. KILL, ABRT, STKFLT, the faults, and 32 and 33 kill it. HUP is observed even under
+  nohup.
 - Signals are caught from when the table has been read. Until then they have their usual effect, so
   Ctrl-C ends the wait for a table that comes through a pipe.
 - The log is only written when the run closes. Until then it takes about 32 bytes of memory a signal,
@@ -52,11 +61,12 @@
   gets one pipe for both, so they count as one stream and keep their order. Streams that go to
   different places stay apart.
 - A reader that's 256 KiB behind holds up the service, but no signal or limit. When a signal arrives
-  or is held, or the other stream has a phrase, the wrapper reads on, and keeps up to about 16 MiB of
-  each stream. The exception is a standard error that the system won't let the wrapper write without
-  blocking.
+  or is held, a timeout is counting, or the other stream has a phrase, the wrapper reads on, and keeps
+  up to about 16 MiB of each stream. The exception is a standard error that the system won't let the
+  wrapper write without blocking. A `stop` timeout no longer counts after a stop request.
 - With 16 MiB of a stream unread, the service isn't known to be ready, so a reload waits until the
-  reader moves. Other signals go by the last state heard.
+  reader moves. So does a timeout, and the service gets no extra time for having been held up. Other
+  signals go by the last state heard.
 - The wrapper waits at most 2 s past the stop limit for its output to be read, and 2 s more for the
   log. If no stop was requested, it waits for the output without a limit, and for the log as long as
   the stop limit and 2 s.
