@@ -200,7 +200,10 @@ fn Model.has_waited(self, limit: Duration) -> Bool {
 }
 
 fn Model.release(edit self) {
-  is_in_doubt = @is_behind or @unfinished.any(index => changes[index].0 is :ready)
+  is_in_doubt = @is_behind
+    or @unfinished.any(
+      index => changes[index].0 is :ready or changes[index] == (:reloading, :ready)
+    )
   for at in 0..@requests.size {
     Request { wanted: some(wanted), outcome: none } = @requests[at] else continue
     if @state is :stopping {

@@ -103,9 +103,25 @@ test "an unfinished line holds up no other signal, and a stop cancels the reload
   }
 }
 
-test "a reload doesn't wait for an unfinished line with no phrase that leads out of ready" {
-  text = each("working... ", "configuration loaded... ")
-  expect play_when_ready(old_service, [says(text), hup]).got == [[], [:hup]]
+test "a reload doesn't wait for an unfinished line that neither leaves ready nor ends a reload" {
+  rules = old_service + "reloading -> stopping \"giving up\"\n"
+  text = each("working... ", "accepting connections... ", "giving up... ")
+  expect play_when_ready(rules, [says(text), hup]).got == [[], [:hup]]
+}
+
+test "text that was printed before a reload doesn't end it" {
+  stream = each(Stream.all)
+  steps: List<Step> = [
+    :prints(stream, "configuration loaded"),
+    hup,
+    hup,
+    :prints(stream, "\n"),
+    hup,
+  ]
+  expect play_when_ready(example, steps) == Played {
+    got: [[], [], [], [:hup], []],
+    outcomes: ["delivered as HUP", "merged into #1", "dropped because the service wasn't running"],
+  }
 }
 
 test "a reload that ends on the line that began it is heard to end" {
@@ -235,6 +251,7 @@ fn Model.follow(edit self, step: Step) -> List<Signal> {
   }
 
   if not @is_reload_held or @unfinished.any(line => winner(:ready, line) is not none) { return [] }
+  if @unfinished.any(line => line.contains("ok")) { return [] }  // That would end the reload.
   @is_reload_held = false
   @state = :reloading
   [:hup]

@@ -2,7 +2,7 @@
 // only through the port below.
 import ./ledger { Arrival, Ledger, Outcome }
 import ./phrases { Found }
-import ./signal_table { Delivery, Row, SignalTable, State, is_reload_signal }
+import ./signal_table { Delivery, Phrase, Row, SignalTable, State, is_reload_signal }
 import ./signals { Signal }
 
 pub port Service {
@@ -312,19 +312,22 @@ spec fn wins(rules: SignalTable, state: State, line: [Found], at: Int, from_byte
 }
 
 // Releases the held signals that are due, and kills a service that has outlasted its stop limit.
-// It may no longer be ready if some of its output hasn't been heard. `is_behind` says that some is
-// unread, and `unfinished` has the positions of the phrases on lines that haven't ended.
+// Output that hasn't been heard may say that it's no longer ready, or seem to end a new reload.
+// `is_behind` says that some is unread, and `unfinished` has the positions of the phrases on lines
+// that haven't ended.
 pub fn Translator.advance(edit self, now: Duration, is_behind: Bool, unfinished: [Size] = []) {
   require unfinished.all(index => index < @rules.phrases.size)
 
-  spec may_have_left = is_behind
-    or any index in unfinished { (old @rules).phrases[index].from is :ready }
+  spec is_unsafe = is_behind or any index in unfinished {
+    phrase = (old @rules).phrases[index]
+    phrase.from is :ready or (phrase.from is :reloading and phrase.to is :ready)
+  }
 
-  // The service is only told to reload while it's known to be ready, and never after a stop
-  // request.
+  // The service is only told to reload while it's known to be ready, with no earlier text that
+  // would end the reload, and never after a stop request.
   claim before Service.signal(sent) {
     if is_reload_signal(old @rules.rows, sent) {
-      old @state is :ready and not may_have_left and old @stop_requested_at is none
+      old @state is :ready and not is_unsafe and old @stop_requested_at is none
     }
   }
 
@@ -335,10 +338,10 @@ pub fn Translator.advance(edit self, now: Duration, is_behind: Bool, unfinished:
 
   claim never uses Service.signal except [Translator.deliver]
 
-  // Nothing stays held while the service is known to be ready, or past a stop's wait. If it may no
-  // longer be ready, only a reload waits, with what's behind it.
+  // Nothing stays held while the service is known to be ready, or past a stop's wait. If a reload
+  // isn't safe, only that waits, with what's behind it.
   claim if @state is :ready and @ledger.held.first() is some(first) {
-    may_have_left and first.delivery is :reload(_)
+    is_unsafe and first.delivery is :reload(_)
   }
 
   claim if @stop_requested_at is some(at) and now >= at + @rules.stop_wait {
@@ -355,7 +358,7 @@ pub fn Translator.advance(edit self, now: Duration, is_behind: Bool, unfinished:
 
   // The oldest held signal is sent if the service is ready, or if it's a stop whose wait is over.
   spec is_wait_over = old @stop_requested_at is some(since) and now >= since + old @rules.stop_wait
-  spec must_wait = may_have_left and (old @ledger.held).first()?.delivery is some(:reload(_))
+  spec must_wait = is_unsafe and (old @ledger.held).first()?.delivery is some(:reload(_))
   spec must_send =
     (old @state is :ready and not must_wait) or (is_wait_over and old @state is not :stopping)
   claim if must_send and (old @ledger.held).first() is some(first) {
@@ -394,7 +397,7 @@ pub fn Translator.advance(edit self, now: Duration, is_behind: Bool, unfinished:
     count_logged(@ledger, kind) == count_logged(old @ledger, kind) + count_sent(kind)
   }
 
-  is_in_doubt = is_behind or unfinished.any(index => @rules.phrases[index].from is :ready)
+  is_in_doubt = is_behind or unfinished.any(index => holds_up_reload(@rules.phrases[index]))
   while @ledger.held.first() is some(oldest) and @is_due(oldest.delivery, now, is_in_doubt) {
     invariant if @stop_requested_at is none {
       @state == old @state or (old @state is :ready and @state is :reloading)
@@ -424,6 +427,11 @@ pub fn Translator.advance(edit self, now: Duration, is_behind: Bool, unfinished:
     Service.kill()
     @was_killed = true
   }
+}
+
+// Whether a reload has to wait for the end of a line that has this phrase.
+fn holds_up_reload(phrase: Phrase) -> Bool {
+  (phrase.from, phrase.to) is (:ready, _) | (:reloading, :ready)
 }
 
 // Whether a held signal has to be settled now. After a stop request, only a stop can be held.
