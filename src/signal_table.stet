@@ -60,10 +60,18 @@ pub fn is_reload_signal(rows: [Row], signal: Signal) -> Bool {
 // A line of output that contains `text` moves the service from one state to another.
 pub data Phrase { from: State, to: State, text: Text } where from != :stopping and from != to
 
+// What a timeout does: it takes the service as ready, or gives up on it.
+pub type Remedy = ready | stop(Signal)
+
+// How long a state may last, and what happens then.
+pub data Timeout { state: State, length: Duration, remedy: Remedy }
+  where state != :ready and length > 0s and not (state == :stopping and remedy == :ready)
+
 // A table as it was written, which may have gaps.
 pub data Draft {
   rows: List<Row> = [],
   phrases: List<Phrase> = [],
+  timeouts: List<Timeout> = [],
   stop_wait: Duration? = none,
   stop_limit: Duration? = none,
 }
@@ -105,6 +113,7 @@ pub type Gap =
   | no_stop
   | no_ready_phrase(State)
   | hidden_phrase(Phrase)
+  | timeout_reloads(State)
   | no_stop_wait
   | no_stop_limit
   | wait_not_below_limit
@@ -118,6 +127,7 @@ Gap is Shown {
       :no_ready_phrase(state) => "no phrase leads from {state} to ready"
       :hidden_phrase(phrase) => "\"{phrase.text}\" can't lead from {phrase.from} to {phrase.to}, "
         + "so put it before the phrase that it contains"
+      :timeout_reloads(state) => "timeout {state}: {CellFault.disguised_reload.message}"
       :no_stop_wait => "a stop can be held, so stop-wait is needed"
       :no_stop_limit => "stop-limit is needed"
       :wait_not_below_limit => "stop-wait has to be less than stop-limit"
@@ -175,6 +185,12 @@ fn Draft.phrase_gaps(self) -> List<Gap> {
   gaps
 }
 
+fn Draft.timeout_gaps(self) -> List<Gap> {
+  @timeouts
+    .filter(timeout => timeout.remedy is :stop(signal) and is_reload_signal(@rows, signal))
+    .map(timeout => Gap.timeout_reloads(timeout.state))
+}
+
 fn Draft.limit_gaps(self) -> List<Gap> {
   can_hold_stop = @rows.any(row => {
     row.requests_stop(:ready) and (row.starting is :hold or row.reloading is :hold)
@@ -193,6 +209,7 @@ fn Draft.limit_gaps(self) -> List<Gap> {
 pub type SignalTable {
   pub readonly rows: List<Row>,
   pub readonly phrases: List<Phrase>,
+  pub readonly timeouts: List<Timeout>,
   // How long after the first stop request a held stop is delivered, ready or not.
   pub readonly stop_wait: Duration,
   // How long after the first stop request the service is killed.
@@ -203,6 +220,11 @@ pub type SignalTable {
   claim @rows.any(row => row.ready is :deliver(:stop(_)))
   claim @phrases.any(phrase => phrase.from is :starting and phrase.to is :ready)
   claim @stop_wait < @stop_limit
+
+  // Giving up on a service never tells it to reload.
+  claim every timeout in @timeouts {
+    if timeout.remedy is :stop(signal) { not is_reload_signal(@rows, signal) }
+  }
 
   // A service that can be reloading has a way back, so what's held for it isn't held for good.
   claim if @rows.any(row => row.ready is :deliver(:reload(_)))
@@ -243,6 +265,7 @@ pub fn Draft.checked(self) -> SignalTable {
   claim if succeeds {
     result.rows == @rows
       and result.phrases == @phrases
+      and result.timeouts == @timeouts
       and @stop_limit == result.stop_limit
       and (@stop_wait is none or @stop_wait == result.stop_wait)
   }
@@ -256,12 +279,13 @@ pub fn Draft.checked(self) -> SignalTable {
     }
   }
 
-  gaps = @row_gaps() + @phrase_gaps() + @limit_gaps()
+  gaps = @row_gaps() + @phrase_gaps() + @timeout_gaps() + @limit_gaps()
   if not gaps.is_empty() { fail Gaps { all: gaps } }
 
   SignalTable {
     rows: @rows,
     phrases: @phrases,
+    timeouts: @timeouts,
     stop_wait: @stop_wait else 0s,  // It's only left out if no stop is ever held.
     stop_limit: @stop_limit else panic("a missing stop-limit is a gap"),
   }

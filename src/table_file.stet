@@ -1,6 +1,6 @@
 // Reads the text of a table. README.md describes the format.
 import time
-import ./signal_table { Action, Draft, Phrase, Row, SignalTable, State }
+import ./signal_table { Action, Draft, Phrase, Remedy, Row, SignalTable, State, Timeout }
 import ./signals { Signal }
 
 // Everything that's wrong with a table, in the operator's words.
@@ -28,12 +28,16 @@ fn read_line(edit draft: Draft, line: Str) {
     read_limit(edit draft.stop_wait, line)
   } else if first_word == "stop-limit" {
     read_limit(edit draft.stop_limit, line)
+  } else if first_word == "timeout" {
+    read_timeout(edit draft.timeouts, line)
   } else if line.has('"') {
     read_phrase(edit draft.phrases, line)
   } else if line.has('|') {
     read_row(edit draft.rows, line)
   } else {
-    fail BadLine { message: "expected a row, a phrase in quotes, stop-wait or stop-limit" }
+    fail BadLine {
+      message: "expected a row, a phrase in quotes, a timeout, stop-wait or stop-limit",
+    }
   }
 }
 
@@ -41,11 +45,32 @@ fn read_limit(edit limit: Duration?, line: Str) {
   name = line.words().first() else panic("the line begins with the limit's name")
   if limit is not none { fail BadLine { message: "{name} is set twice" } }
 
-  if time.parse_duration(line.trim_prefix(name).trim()) is some(length) and length > 0s {
-    limit = length
-  } else {
-    fail BadLine { message: "{name} needs a length of time above zero, such as 500ms or 30s" }
+  limit = parse_length(line.trim_prefix(name).trim(), name)
+}
+
+// The time may be several words, as in "1min 30s", so the remedy is read from the end.
+fn read_timeout(edit timeouts: List<Timeout>, line: Str) {
+  words = line.words().list()
+  (remedy, time_words) = match words {
+    [_, _, .., "ready"] => (Remedy.ready, words[2..words.size - 1])
+    [_, _, .., "stop", word] => (Remedy.stop(parse_signal(word)), words[2..words.size - 2])
+    else => fail BadLine {
+      message: "a timeout is written as: timeout STATE TIME ready, or timeout STATE TIME stop SIGNAL",
+    }
   }
+
+  state = parse_state(words[1])
+  if state is :ready { fail BadLine { message: "ready can't have a timeout" } }
+  length = parse_length(time_words.join(" "), "a timeout")
+  if state is :stopping and remedy is :ready {
+    fail BadLine { message: "no state comes after stopping" }
+  }
+
+  if timeouts.any(other => other.state == state) {
+    fail BadLine { message: "{state} has two timeouts" }
+  }
+
+  timeouts.push(Timeout { state, length, remedy })
 }
 
 // The phrase runs from the first quote to the last, so it needs no escapes.
@@ -110,6 +135,11 @@ fn parse_action(cell: Str) -> Action {
       message: "'{cell}' isn't send SIGNAL, reload SIGNAL, stop SIGNAL, hold, merge or drop",
     }
   }
+}
+
+fn parse_length(text: Str, name: Str) -> Duration {
+  if time.parse_duration(text) is some(length) and length > 0s { return length }
+  fail BadLine { message: "{name} needs a length of time above zero, such as 500ms or 30s" }
 }
 
 fn parse_signal(word: Str) -> Signal {

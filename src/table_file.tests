@@ -73,6 +73,38 @@ test "mistakes in a limit" {
     == ["line 12: stop-limit needs a length of time above zero, such as 500ms or 30s"]
 }
 
+test "timeouts are read with their times written as for a limit" {
+  lines = """
+    timeout starting  1min 30s stop WINCH
+    timeout\treloading 500ms\tready
+    timeout stopping  20s stop sigkill
+    """
+  expect parse(example + lines).timeouts == [
+    Timeout { state: :starting, length: 90s, remedy: :stop(:winch) },
+    Timeout { state: :reloading, length: 500ms, remedy: :ready },
+    Timeout { state: :stopping, length: 20s, remedy: :stop(:kill) },
+  ]
+}
+
+test "mistakes in a timeout" {
+  malformed = each("", "ready", "starting 1s", "starting 1s stop", "starting 1s send USR2")
+  expect problem_with("timeout {malformed}").starts_with("a timeout is written as")
+  expect problem_with("timeout starting {each("", "0s", "-1s", "1", "1s ready")} ready")
+    == "a timeout needs a length of time above zero, such as 500ms or 30s"
+  expect problem_with("timeout ready 1s stop WINCH") == "ready can't have a timeout"
+  expect problem_with("timeout stopping 1s ready") == "no state comes after stopping"
+  expect problem_with("timeout gone 1s ready")
+    == "'gone' isn't starting, ready, reloading or stopping"
+  expect problem_with("timeout starting 1s stop 9") == "'9' isn't a signal"
+  expect problem_with("timeout starting 1s ready\ntimeout starting 2s stop WINCH")
+    == "line 14: starting has two timeouts"
+}
+
+test "a timeout can't send the reload signal, even if it comes before that signal's row" {
+  expect problems_in("timeout reloading 1s stop HUP\n{example}")
+    == ["timeout reloading: that's the service's reload signal, so only `reload` may send it"]
+}
+
 test "a gap is named in the operator's words" {
   expect problem_with("USR2 | reload HUP | drop | drop | drop")
     == "USR2 when starting: a reload is only safe when ready, so hold it"
@@ -81,15 +113,16 @@ test "a gap is named in the operator's words" {
 
 test "every bad line is reported, and gaps only once there are none" {
   expect problems_in("what\n\nHUP | drop") == [
-    "line 1: expected a row, a phrase in quotes, stop-wait or stop-limit",
+    "line 1: expected a row, a phrase in quotes, a timeout, stop-wait or stop-limit",
     "line 3: HUP has no action for ready, reloading, stopping",
   ]
   expect problems_in(example.replace("\nINT", "\n#INT")) == ["INT needs a row"]
 }
 
 test "a damaged table is read or refused with a reason" (position: u16, inserted: Text, cut: u8) {
-  at = Int(position) % example.size
-  damaged = "{example[..at]}{inserted}{example[min(at + Int(cut), example.size)..]}"
+  whole = example + "timeout starting 30s stop WINCH\ntimeout reloading 5s ready\n"
+  at = Int(position) % whole.size
+  damaged = "{whole[..at]}{inserted}{whole[min(at + Int(cut), whole.size)..]}"
   _ = parse(damaged) catch e {
     expect not e.problems.is_empty()
     return
