@@ -1,9 +1,9 @@
 // Compares the check and the translator with a plain reading of README.md and NOTES.md, for tables
 // of any shape. The model uses none of their logic, so don't have it call theirs.
 import random
-import ./ledger { DropReason, Outcome }
+import ./ledger { DropReason, Effect, Firing, Outcome }
 import ./phrases { Scanner }
-import ./signal_table { Action, Delivery, Draft, Phrase, Row, State }
+import ./signal_table { Action, Delivery, Draft, Phrase, Remedy, Row, State, Timeout }
 import ./signals { Signal }
 import ./translator { Service, Translator }
 
@@ -116,12 +116,24 @@ fn random_rows(edit rng: random.Rng) -> List<Row> {
   })
 }
 
+// Half of the tables have none.
+fn random_timeouts(edit rng: random.Rng) -> List<Timeout> {
+  if rng.below(2) == 0 { return [] }
+  [State.starting, :reloading, :stopping].filter(_ => rng.below(4) > 0).map(state => {
+    remedy: Remedy = if state is :stopping or rng.below(3) == 0 { :stop(:pwr) } else { :ready }
+    Timeout { state, length: 1s * (1 + rng.below(4)), remedy }
+  })
+}
+
 // A signal that's still held has no outcome.
 type Request { wanted: Delivery? = none, outcome: Outcome? = none }
 
 type Model {
   rows: List<Row>,
+  timeouts: List<Timeout>,
   state: State = :starting,
+  time_in_state: Duration = 0s,
+  firings: List<Firing> = [],
   now: Duration = 0s,
   first_stop: Duration? = none,
   requests: List<Request> = [],
@@ -133,6 +145,11 @@ type Model {
   unfinished: List<Size> = [],
 }
 
+fn Model.move_to(edit self, state: State) {
+  if state != @state { @time_in_state = 0s }
+  @state = state
+}
+
 fn Model.send(edit self, delivery: Delivery) -> Outcome {
   if @refuses { return :dropped(:not_sent) }
   (signal, state) = match delivery {
@@ -142,7 +159,7 @@ fn Model.send(edit self, delivery: Delivery) -> Outcome {
   }
 
   @sent.push(signal)
-  @state = state
+  @move_to(state)
   :delivered(signal, @now)
 }
 
@@ -188,10 +205,10 @@ fn Model.winner(self, line: Str) -> (State, State)? {
 
 fn Model.hear(edit self, line: Str) {
   change = @winner(line) else return
-  @state = change.1
+  @move_to(change.1)
   if change is (:ready, :reloading | :starting) {
     after = line.split_text(wording(change)).last() else panic("a split has at least one part")
-    if @winner(after) is some(second) { @state = second.1 }
+    if @winner(after) is some(second) { @move_to(second.1) }
   }
 }
 
@@ -199,7 +216,27 @@ fn Model.has_waited(self, limit: Duration) -> Bool {
   @first_stop is some(at) and @now - at >= limit
 }
 
+fn Model.time_out(edit self) {
+  state = @state
+  timeout = @timeouts.first_where(each => each.state == state) else return
+  if @has_ended or @is_behind or @time_in_state < timeout.length { return }
+
+  var effect = Effect.taken_as_ready
+  if timeout.remedy is :stop(signal) {
+    if @first_stop is not none { return }
+    @first_stop = @now
+    @drop_held(:timed_out)
+    _ = @send(:stop(signal))
+    effect = if @refuses { :not_sent(signal) } else { :sent(signal) }
+  } else {
+    @move_to(:ready)
+  }
+
+  @firings.push(Firing { state, at: @now, effect })
+}
+
 fn Model.release(edit self) {
+  @time_out()
   is_in_doubt = @is_behind
     or @unfinished.any(
       index => changes[index].0 is :ready or changes[index] == (:reloading, :ready)
@@ -235,11 +272,19 @@ Recorder is Service {
   fn kill(edit self) { @kills += 1 }
 }
 
+// Ends a round as the real loop does.
+fn act(edit wrapper: Translator, model: Model) {
+  wrapper.time_out(model.now, model.now, model.is_behind)
+  wrapper.advance(model.now, model.is_behind, model.unfinished)
+}
+
 // Plays one long history on both, and returns the translator as it ended.
 fn play(seed: Int) -> Translator {
   var rng = random.new(seed)
   rows = random_rows(edit rng)
-  var wrapper = Translator.new(draft_with(rows).checked()), model = Model { rows }
+  timeouts = random_timeouts(edit rng)
+  var wrapper = Translator.new(Draft { ..draft_with(rows), timeouts }.checked())
+  var model = Model { rows, timeouts }
   var recorder = Recorder {}, scanner = Scanner.new(changes.map(wording))
 
   with Service = edit recorder {
@@ -262,20 +307,22 @@ fn play(seed: Int) -> Translator {
           rng.shuffle(edit said)
           text = said.join(if rng.below(2) == 0 { "" } else { "... " })
           model.hear(text)
-          for line in scanner.scan("{text}\n") { wrapper.hear(line) }
+          for line in scanner.scan("{text}\n") { wrapper.hear(line, model.now) }
         }
         60..=94 => {
           model.is_behind = rng.below(5) == 0
           model.unfinished = List.filled_by(rng.below(3), _ => rng.below(changes.size))
           model.release()
-          wrapper.advance(model.now, model.is_behind, model.unfinished)
+          act(edit wrapper, model)
 
-          // The model looks at the time every second, and the real loop only at its deadline.
+          // The model looks at the time every second, and the real loop only at its deadlines.
           for _ in 0..rng.below(3) {
             model.now += 1s
+            model.time_in_state += 1s
             model.release()
-            if wrapper.next_deadline() is some(deadline) and deadline <= model.now {
-              wrapper.advance(model.now, model.is_behind, model.unfinished)
+            deadlines = [wrapper.next_deadline(), wrapper.timeout_time()]
+            if deadlines.any(each => each is some(deadline) and deadline <= model.now) {
+              act(edit wrapper, model)
             }
           }
         }
@@ -291,6 +338,7 @@ fn play(seed: Int) -> Translator {
       }
 
       expect wrapper.state == model.state and Service.got == model.sent
+      expect wrapper.firings == model.firings
       expect Service.kills == if model.is_killed { 1 } else { 0 }
     }
   }
@@ -304,10 +352,11 @@ fn play(seed: Int) -> Translator {
 
 test "any history on any table goes as the model says" (seed: Int) { _ = play(seed) }
 
-test "the histories reach every outcome, and a stop that's sent while stopping" {
-  var outcomes = List<Outcome>(), has_second_stop = false
+test "the histories reach every outcome and effect, and a stop that's sent while stopping" {
+  var outcomes = List<Outcome>(), effects = List<Effect>(), has_second_stop = false
   for seed in 0..500 {
     wrapper = play(seed)
+    effects.append(wrapper.firings.map(firing => firing.effect))
     for entry in wrapper.ledger.entries() {
       outcomes.push(entry.outcome)
       if entry.arrival.state is :stopping and entry.outcome is :delivered(:quit, _) {
@@ -317,6 +366,7 @@ test "the histories reach every outcome, and a stop that's sent while stopping" 
   }
 
   expect has_second_stop and DropReason.all.all(reason => outcomes.has(:dropped(reason)))
+  expect [Effect.taken_as_ready, :sent(:pwr), :not_sent(:pwr)].all(effect => effects.has(effect))
   expect outcomes.has(:merged(:reload_under_way)) and outcomes.has(:merged(:stop_under_way))
   expect outcomes.any(outcome => outcome is :merged(:held(_)))
   expect [Signal.hup, :rt1].all(

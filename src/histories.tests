@@ -121,7 +121,7 @@ test "no history harms the service or escapes the account" (choices: Choices, st
       }
       :announces(change) => {
         if Service.state == change.from { Service.state = change.to }
-        wrapper.hear([Found { index: Int(change), start: 0 }])
+        wrapper.hear([Found { index: Int(change), start: 0 }], now)
       }
       :round_ends => {
         wrapper.advance(now, is_behind: false)

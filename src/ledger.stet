@@ -18,12 +18,18 @@ pub table DropReason | message: Str {
   canceled_by_stop   | "a stop request canceled it"
   service_stopping   | "the service began to stop"
   service_ended      | "the service wasn't running"
+  timed_out          | "the service timed out"
   not_sent           | "it couldn't be sent"
 }
 
 // Signals are numbered from 1, in the order that they arrived.
 pub data Held { number: Int, arrival: Arrival, delivery: Delivery }
 pub data Entry { number: Int, arrival: Arrival, outcome: Outcome }
+
+// A timeout that fired. It isn't a signal, so it has no number and no place in a Ledger.
+pub data Firing { state: State, at: Duration, effect: Effect }
+
+pub type Effect = taken_as_ready | sent(Signal) | not_sent(Signal)
 
 pub fn Held.settled_as(self, outcome: Outcome) -> Entry {
   Entry { number: @number, arrival: @arrival, outcome }

@@ -299,3 +299,12 @@ pub fn SignalTable.row(self, signal: Signal) -> Row? {
 
   @rows.first_where(row => row.signal == signal)
 }
+
+pub fn SignalTable.timeout(self, state: State) -> Timeout? {
+  claim match result {
+    some(found) => found.state == state and @timeouts.has(found)
+    none => @timeouts.all(timeout => timeout.state != state)
+  }
+
+  @timeouts.first_where(timeout => timeout.state == state)
+}

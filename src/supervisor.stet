@@ -193,7 +193,8 @@ fn Supervisor.hear_all(edit self, lines: [Line]) {
   claim before Translator.hear(_, line) { line == lines[Translator.hear.calls.size] }
   claim Translator.hear.calls.size == lines.size
 
-  for line in lines { @translator.hear(line) }
+  now = @now()
+  for line in lines { @translator.hear(line, now) }
 }
 
 fn Supervisor.receive_all(edit self, arrived: [Signal]) {

@@ -1,8 +1,8 @@
 // Decides what becomes of each signal. It's told what happened and when, and it reaches the service
 // only through the port below.
-import ./ledger { Arrival, Ledger, Outcome }
+import ./ledger { Arrival, Effect, Firing, Ledger, Outcome }
 import ./phrases { Found }
-import ./signal_table { Delivery, Phrase, Row, SignalTable, State, is_reload_signal }
+import ./signal_table { Delivery, Phrase, Row, SignalTable, State, Timeout, is_reload_signal }
 import ./signals { Signal }
 
 pub port Service {
@@ -16,7 +16,10 @@ pub port Service {
 pub type Translator {
   pub readonly rules: SignalTable,
   pub readonly state: State = :starting,
+  // When the service last entered that state.
+  pub readonly entered_at: Duration = 0s,
   pub readonly ledger: Ledger = Ledger.new(),
+  pub readonly firings: List<Firing> = [],  // oldest first
   // When the first stop request came. Later ones don't move the limits.
   pub readonly stop_requested_at: Duration? = none,
   pub readonly was_killed: Bool = false,
@@ -239,19 +242,26 @@ fn Translator.deliver(edit self, delivery: Delivery, now: Duration) -> Outcome {
 
   match delivery {
     :send(_) => {}
-    :reload(_) => @state = :reloading
-    :stop(_) => @state = :stopping
+    :reload(_) => @enter(:reloading, now)
+    :stop(_) => if @state is not :stopping { @enter(:stopping, now) }
   }
 
   :delivered(delivery.signal(), now)
 }
 
+fn Translator.enter(edit self, state: State, now: Duration) {
+  proved require @state is not :stopping
+
+  @state = state
+  @entered_at = now
+}
+
 // Takes in a line of output. This releases nothing, since the next line may already say that it's
 // no longer safe.
-pub fn Translator.hear(edit self, line: [Found]) {
+pub fn Translator.hear(edit self, line: [Found], now: Duration) {
   require line.all(found => found.index < @rules.phrases.size)
 
-  claim identical(self, Translator { ..old self, state: @state })
+  claim identical(self, Translator { ..old self, state: @state, entered_at: @entered_at })
 
   // The state changes by the line's winning phrase, and stays if it has none. If that takes a ready
   // service to reloading or starting, the text after the phrase is judged once more.
@@ -285,18 +295,20 @@ pub fn Translator.hear(edit self, line: [Found]) {
   }
 
   was_ready = @state is :ready
-  end = @follow_phrase(line, from_byte: 0) else return
-  if was_ready and @state is :reloading | :starting { _ = @follow_phrase(line, from_byte: end) }
+  end = @follow_phrase(line, from_byte: 0, now: now) else return
+  if was_ready and @state is :reloading | :starting {
+    _ = @follow_phrase(line, from_byte: end, now: now)
+  }
 }
 
 // Judges the text of a line from that byte on. Returns where the winning phrase ends, if any.
-fn Translator.follow_phrase(edit self, line: [Found], from_byte: Int) -> Int? {
+fn Translator.follow_phrase(edit self, line: [Found], from_byte: Int, now: Duration) -> Int? {
   winner = try line.first_where(found => {
     found.start >= from_byte and @rules.phrases[found.index].from == @state
   })
 
   phrase = @rules.phrases[winner.index]
-  @state = phrase.to
+  @enter(phrase.to, now)
   winner.start + phrase.text.size
 }
 
@@ -309,6 +321,44 @@ spec fn wins(rules: SignalTable, state: State, line: [Found], at: Int, from_byte
   every other, found in line {
     other > at or leads_out(rules, state, found, from_byte) == (other == at)
   }
+}
+
+// The timeout that will fire if nothing else happens.
+fn Translator.counting(self) -> Timeout? {
+  timeout = try @rules.timeout(@state)
+  if @has_ended or (timeout.remedy is :stop(_) and @stop_requested_at is not none) { return none }
+  timeout
+}
+
+// Returns when `time_out` has to be called next, or none if no timeout is counting.
+pub fn Translator.timeout_time(self) -> Duration? {
+  @counting().map(timeout => @entered_at + timeout.length)
+}
+
+// Fires the state's timeout if its time was up by `known_until`. All that happened before then has
+// been taken in, unless `is_behind` says that some output is unread. As with `hear`, it's `advance`
+// that releases what's held.
+pub fn Translator.time_out(edit self, known_until: Duration, now: Duration, is_behind: Bool) {
+  timeout = @counting() else return
+  if is_behind or known_until < @entered_at + timeout.length { return }
+
+  effect: Effect = match timeout.remedy {
+    :ready => {
+      @enter(:ready, now)
+      :taken_as_ready
+    }
+    :stop(signal) => {
+      @ledger.drop_held(:timed_out)
+      @stop_requested_at = now
+      if @deliver(:stop(signal), now) is :delivered(_, _) {
+        :sent(signal)
+      } else {
+        :not_sent(signal)
+      }
+    }
+  }
+
+  @firings.push(Firing { state: timeout.state, at: now, effect })
 }
 
 // Releases the held signals that are due, and kills a service that has outlasted its stop limit.

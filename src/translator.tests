@@ -30,7 +30,7 @@ fn Translator.gets(edit self, incoming: [Signal], now: Duration) {
 }
 
 fn Translator.prints(edit self, phrase: Found, now: Duration) {
-  @hear([phrase])
+  @hear([phrase], now)
   @advance(now, is_behind: false)
 }
 
@@ -68,13 +68,13 @@ test "held signals leave in order, and those behind a reload wait for it" {
 test "while some output is unheard, a reload waits, but a signal ahead of it or a stop doesn't" {
   var translator = starting()
   translator.gets([:usr1, :hup], 1s)
-  translator.hear([accepting])
+  translator.hear([accepting], 2s)
   translator.advance(2s, is_behind: true)
   expect Service.got == [:usr2]
 
   translator.advance(3s, is_behind: false)
   translator.gets([:term], 4s)
-  translator.hear([loaded])
+  translator.hear([loaded], 5s)
   translator.advance(5s, is_behind: true)
   expect Service.got == [:usr2, :hup, :winch]
 }
@@ -95,7 +95,7 @@ test "a stop request cancels held reloads and later ones, even while it's held i
 test "a stop that comes at the same moment as the ready phrase still cancels the reload" {
   var translator = starting()
   translator.gets([:hup], 1s)
-  translator.hear([accepting])
+  translator.hear([accepting], 2s)
   translator.gets([:term], 2s)
   expect Service.got == [:winch]
 }
@@ -126,7 +126,7 @@ test "a stop that isn't held overtakes one that is" {
 test "a service that stops by itself has no limit until a stop is requested" {
   var translator = starting()
   translator.gets([:hup], 1s)
-  translator.hear([accepting])
+  translator.hear([accepting], 2s)
   translator.prints(shutting_down, 2s)
   expect translator.next_deadline() is none
 
@@ -140,7 +140,7 @@ test "a line changes a starting service once, and only by a phrase for that stat
   translator.prints(loaded, 1s)
   expect translator.state == :starting
 
-  translator.hear([accepting, loaded, shutting_down])
+  translator.hear([accepting, loaded, shutting_down], 2s)
   expect translator.state == :ready
 }
 
@@ -162,4 +162,56 @@ test "nothing is held or sent once the service has ended" {
   expect translator.outcomes()
     == [:dropped(:service_ended), :dropped(:unlisted), :dropped(:service_ended)]
   expect Service.got == [] and Service.kills == 0
+}
+
+fn starting_with(timeouts: Str) -> Translator {
+  Translator.new(table_file.parse(example + timeouts))
+}
+
+fn Translator.wakes(edit self, now: Duration) {
+  @time_out(now, now, is_behind: false)
+  @advance(now, is_behind: false)
+}
+
+test "a timeout fires once, when its time is known to be up and all the output has been read" {
+  var translator = starting_with("timeout starting 3s stop QUIT")
+  translator.gets([:hup], 1s)
+  translator.time_out(known_until: 3s - 1us, now: 4s, is_behind: false)
+  translator.time_out(known_until: 4s, now: 4s, is_behind: true)
+  expect Service.got == [] and translator.timeout_time() == 3s
+
+  translator.time_out(known_until: 3s, now: 5s, is_behind: false)
+  translator.wakes(9s)
+  expect Service.got == [:quit] and translator.kill_time() == 15s
+  expect translator.firings == [Firing { state: :starting, at: 5s, effect: :sent(:quit) }]
+  expect translator.outcomes() == [:dropped(:timed_out)]
+}
+
+test "a timeout counts from each entry into its state, and nothing else restarts it" {
+  var translator = starting_with("timeout reloading 3s ready\nready -> reloading \"rereading\"")
+  translator.prints(accepting, 1s)
+  expect translator.timeout_time() is none
+
+  rereading = Found { index: 3, start: 0 }
+  translator.prints(rereading, 2s)
+  translator.prints(rereading, 3s)
+  translator.gets([:usr1], 3s)
+  expect translator.timeout_time() == 5s
+
+  translator.hear([loaded], 4s)
+  translator.prints(rereading, 4s)
+  expect translator.timeout_time() == 7s
+}
+
+test "a timeout whose signal couldn't be sent is still a stop request" {
+  var translator = starting_with("timeout starting 3s stop QUIT")
+  Service.refuses = true
+  translator.wakes(3s)
+  Service.refuses = false
+  translator.gets([:hup], 4s)
+  translator.wakes(7s)
+  translator.prints(accepting, 8s)
+  translator.wakes(13s)
+  expect translator.firings == [Firing { state: :starting, at: 3s, effect: :not_sent(:quit) }]
+  expect Service.got == [] and Service.kills == 1
 }
