@@ -1,5 +1,5 @@
 // Words the log that accounts for a run.
-import ./ledger { Entry, Outcome }
+import ./ledger { Entry, Firing, Outcome }
 import ./signals { Signal }
 
 // How the service's process ended.
@@ -22,25 +22,52 @@ pub fn Ending.exit_code(self) -> u8 {
 pub data Report {
   began: Moment,
   entries: List<Entry>,
+  firings: List<Firing> = [],
   ending: Ending,
   reached_stop_limit: Bool = false,
   killed_leftovers: Bool = false,
   lost_output: Bool = false,
 }
 
+const timed_out_code: u8 = 124
+
+// A service that was given up on has failed, however it then ended.
+pub fn Report.exit_code(self) -> u8 {
+  gave_up = @firings.any(firing => firing.effect is not :taken_as_ready)
+  if gave_up { timed_out_code } else { @ending.exit_code() }
+}
+
+type Event = signal(Entry) | timeout(Firing)
+
+// Merges the signals and the timeouts, which are each in order of time. A signal wins a tie.
+fn Report.events(self) -> List<Event> {
+  var events = List<Event>(), next: Size = 0
+  for entry in @entries {
+    while @firings.get(next) is some(firing) and firing.at < entry.arrival.at {
+      events.push(:timeout(firing))
+      next += 1
+    }
+
+    events.push(:signal(entry))
+  }
+
+  for firing in @firings[next..] { events.push(:timeout(firing)) }
+  events
+}
+
 // Each line begins with the wrapper's name, since it may share a stream with the service's lines.
 pub fn Report.text(self) -> Text {
-  // After its heading, the log has a line for each entry, in order.
+  // After its heading, the log has a line for each event, in order.
   claim result.bytes.starts_with(
-    heading(@began).bytes + @entries.flat_map(entry => line_for(entry).bytes)
+    heading(@began).bytes + @events().flat_map(event => event.line().bytes)
   )
 
+  events = @events()
   var text = heading(@began)
-  for at, entry in @entries {
-    invariant text.bytes
-      == heading(@began).bytes + @entries[..at].flat_map(done => line_for(done).bytes)
+  for at, event in events {
+    invariant text.bytes == heading(@began).bytes + events[..at].flat_map(done => done.line().bytes)
 
-    text.add(line_for(entry))
+    text.add(event.line())
   }
 
   text.add("sigtrans: {describe_totals(@entries)}\n")
@@ -58,6 +85,23 @@ pub fn Report.text(self) -> Text {
 }
 
 fn heading(began: Moment) -> Text { "sigtrans: closing log of the run that began at {began}\n" }
+
+fn Event.line(self) -> Text {
+  match self {
+    :signal(entry) => line_for(entry)
+    :timeout(firing) => line_for_timeout(firing)
+  }
+}
+
+fn line_for_timeout(firing: Firing) -> Text {
+  effect = match firing.effect {
+    :taken_as_ready => "taken as ready"
+    :sent(signal) => "sent {signals.name(signal)}"
+    :not_sent(signal) => "couldn't send {signals.name(signal)}"
+  }
+
+  "sigtrans: {firing.state} timed out at {seconds(firing.at)}: {effect}\n"
+}
 
 fn line_for(entry: Entry) -> Text {
   claim result.starts_with("sigtrans: #{entry.number} {signals.name(entry.arrival.signal)} at ")

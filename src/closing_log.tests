@@ -1,4 +1,4 @@
-import ./ledger { Arrival }
+import ./ledger { Arrival, Effect }
 
 test "the log has a line for each signal, the totals and the ending" {
   hup = Arrival { signal: :hup, at: 250ms, state: :starting }
@@ -30,6 +30,46 @@ test "the log has a line for each signal, the totals and the ending" {
     sigtrans: the service was ended by KILL
 
     """
+}
+
+test "timeouts go among the signals by time, and aren't in the totals" {
+  hup = Arrival { signal: :hup, at: 2s, state: :reloading }
+  report = Report {
+    began: Moment.epoch(),
+    entries: [
+      Entry { number: 1, arrival: hup, outcome: :delivered(:hup, 3s) },
+      Entry { number: 2, arrival: Arrival { ..hup, at: 7s }, outcome: :dropped(:timed_out) },
+    ],
+    firings: [
+      Firing { state: :starting, at: 1s, effect: :taken_as_ready },
+      Firing { state: :reloading, at: 2s, effect: :taken_as_ready },
+      Firing { state: :reloading, at: 6.204s, effect: :taken_as_ready },
+      Firing { state: :starting, at: 30.001s, effect: :not_sent(:winch) },
+    ],
+    ending: :exited(0),
+  }
+
+  expect report.text().lines()[1..] == [
+    "sigtrans: starting timed out at 1.000s: taken as ready",
+    "sigtrans: #1 HUP at 2.000s while reloading: delivered as HUP at 3.000s",
+    "sigtrans: reloading timed out at 2.000s: taken as ready",
+    "sigtrans: reloading timed out at 6.204s: taken as ready",
+    "sigtrans: #2 HUP at 7.000s while reloading: dropped because the service timed out",
+    "sigtrans: starting timed out at 30.001s: couldn't send WINCH",
+    "sigtrans: 2 received: 1 delivered, 0 merged, 1 dropped",
+    "sigtrans: the service exited with code 0",
+  ]
+}
+
+test "only a timeout that gives up changes the exit code" {
+  ending = each(Ending.exited(0), :exited(3), :signaled(9), :unconfirmed)
+  as_ready = Firing { state: :starting, at: 1s, effect: :taken_as_ready }
+  var report = Report { began: Moment.epoch(), entries: [], firings: [as_ready], ending }
+  expect report.exit_code() == ending.exit_code()
+
+  effect = each(Effect.sent(:winch), :not_sent(:winch))
+  report.firings.push(Firing { state: :reloading, at: 2s, effect })
+  expect report.exit_code() == 124
 }
 
 expect describe_outcome(:merged(:reload_under_way)) == "merged into the reload under way"

@@ -132,7 +132,7 @@ fn serve(
   Finished { report, time_for_log } =
     supervisor.run(rules, program, arguments, outlets, edit signals)
   is_logged = write_log(report.text(), options.log, outlets, time_for_log)
-  if is_logged { report.ending.exit_code() } else { lost_log_code }
+  if is_logged { report.exit_code() } else { lost_log_code }
 }
 
 fn main() -> u8 {

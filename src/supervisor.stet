@@ -220,6 +220,7 @@ fn Supervisor.close(edit self, edit signals: Inbox, exit: Exit, lost_output: Boo
   report = Report {
     began: @began_on,
     entries: @translator.ledger.entries(),
+    firings: @translator.firings,
     ending: exit.ending,
     killed_leftovers: exit.killed_leftovers,
     reached_stop_limit: @translator.was_killed,
