@@ -65,7 +65,7 @@ pub fn run(
 fn Supervisor.now(self) -> Duration { Clock.monotonic() - @began }
 
 fn Supervisor.watch(edit self, service: Process, edit relay: Relay, edit signals: Inbox) {
-  // A round reads the output, then takes the signals if it has any to decide on, and then acts.
+  // A round reads the output, then takes the signals if it has anything to decide, and then acts.
   claim before Inbox.take_all {
     Relay.listen.calls.size == Translator.advance.calls.size + 1
       and last Relay.listen(_, is_urgent) returned _
@@ -73,7 +73,7 @@ fn Supervisor.watch(edit self, service: Process, edit relay: Relay, edit signals
   }
 
   claim before Translator.advance {
-    Inbox.take_all.calls.size == Supervisor.has_signals.calls.count(call => call.result == true)
+    Inbox.take_all.calls.size == Supervisor.must_decide.calls.count(call => call.result == true)
   }
 
   claim before Translator.advance(_, _, is_behind) {
@@ -117,17 +117,25 @@ fn Supervisor.watch(edit self, service: Process, edit relay: Relay, edit signals
   while not @is_finished(relay) {
     @wait(service, relay, edit signals)
 
+    // A timeout goes by this time. If the wrapper is suspended further down, a later reading could
+    // be past the timeout while a line that came in time is still unread.
+    known_until = @now()
+
     // Everything that has happened is taken in before a held signal is released. Signals come last,
     // so that a stop which was sent before the ready phrase still cancels a held reload.
-    has_signals = @has_signals(edit signals)
-    @hear_all(relay.listen(is_urgent: has_signals))
+    must_decide = @must_decide(edit signals)
+    @hear_all(relay.listen(is_urgent: must_decide))
     if @exit is none and service.exit() is some(exit) {
       @exit = exit
       @translator.end()
     }
 
     // Otherwise the output may not have been read, so one that has just come waits for a round.
-    if has_signals { @receive_all(signals.take_all()) }
+    if must_decide {
+      @receive_all(signals.take_all())
+      @translator.time_out(known_until, @now(), is_behind: relay.is_behind())
+    }
+
     @translator.advance(@now(), is_behind: relay.is_behind(), unfinished: relay.unfinished())
   }
 }
@@ -136,11 +144,15 @@ spec fn count_lines() -> Int { Relay.listen.calls.sum(call => call.result?.size 
 
 spec fn count_taken() -> Int { Inbox.take_all.calls.sum(call => call.result?.size else 0) }
 
-// Whether any signal is held, or is waiting to be taken.
-fn Supervisor.has_signals(self, edit signals: Inbox) -> Bool {
+// Whether any signal is held or is waiting to be taken, or a timeout is counting.
+fn Supervisor.must_decide(self, edit signals: Inbox) -> Bool {
   claim if not @translator.ledger.held.is_empty() { result }
 
-  @is_holding() or signals.has_any()
+  @awaits_phrase() or signals.has_any()
+}
+
+fn Supervisor.awaits_phrase(self) -> Bool {
+  @is_holding() or @translator.timeout_time() is not none
 }
 
 fn Supervisor.is_holding(self) -> Bool { not @translator.ledger.held.is_empty() }
@@ -155,7 +167,7 @@ fn Supervisor.is_finished(self, relay: Relay) -> Bool {
 }
 
 // How long the loop may sleep if nothing happens.
-fn Supervisor.time_left(self, now: Duration) -> Duration {
+fn Supervisor.time_left(self, now: Duration, is_behind: Bool) -> Duration {
   // It's never asleep when a held stop or a kill falls due, or when it's time to leave.
   claim if @translator.stop_requested_at is some(at) {
     result <= at + @translator.rules.stop_limit + grace - now
@@ -169,19 +181,26 @@ fn Supervisor.time_left(self, now: Duration) -> Duration {
   }
 
   deadline = @translator.next_deadline() else @leaving_time()
-  if deadline is some(time) { time - now } else { forever }
+  left = if deadline is some(time) { time - now } else { forever }
+
+  // While output is unread a timeout can't fire, and it's the reader that wakes the loop.
+  if not is_behind and @translator.timeout_time() is some(due) {
+    min(left, due - now)
+  } else {
+    left
+  }
 }
 
 fn Supervisor.wait(self, service: Process, relay: Relay, edit signals: Inbox) {
   // The time that's left is worked out from the clock's latest reading.
   claim before Supervisor.time_left(_, now) { last Supervisor.now returned time and now == time }
 
-  time_left = @time_left(@now())
+  time_left = @time_left(@now(), relay.is_behind())
 
   // A source that has ended would return at once in every round.
   _ = tasks.race(
     () => signals.wait(),
-    () => relay.wait(is_urgent: @is_holding()),
+    () => relay.wait(is_urgent: @awaits_phrase()),
     () => if @exit is not none { idle() } else { service.wait() },
     () => tasks.sleep(time_left),
   )
