@@ -166,6 +166,7 @@ fn Draft.row_gaps(self) -> List<Gap> {
 
 fn Draft.leads_to_ready(self, state: State) -> Bool {
   @phrases.any(phrase => phrase.from == state and phrase.to == :ready)
+    or @timeouts.any(timeout => timeout.state == state and timeout.remedy == :ready)
 }
 
 // Whether a line that's just this phrase would lead somewhere else, by an earlier one inside it.
@@ -219,6 +220,7 @@ pub type SignalTable {
   claim every signal in required_signals { @rows.any(row => row.signal == signal) }
   claim @rows.any(row => row.ready is :deliver(:stop(_)))
   claim @phrases.any(phrase => phrase.from is :starting and phrase.to is :ready)
+    or @timeouts.any(timeout => timeout.state is :starting and timeout.remedy is :ready)
   claim @stop_wait < @stop_limit
 
   // Giving up on a service never tells it to reload.
@@ -230,6 +232,7 @@ pub type SignalTable {
   claim if @rows.any(row => row.ready is :deliver(:reload(_)))
       or @phrases.any(phrase => phrase.to is :reloading) {
         @phrases.any(phrase => phrase.from is :reloading and phrase.to is :ready)
+          or @timeouts.any(timeout => timeout.state is :reloading and timeout.remedy is :ready)
       }
 
 // What the check has to guarantee of a row, said without the rules that it goes by.

@@ -102,6 +102,18 @@ test "a way back from reloading is needed only if there's a way there" {
     == [:no_ready_phrase(:reloading)]
 }
 
+test "a ready timeout stands in for its own state's phrase, and a stop timeout for none" {
+  starts = Timeout { state: :starting, length: 1s, remedy: :ready }
+  reloads = Timeout { ..starts, state: :reloading }
+  silent = Draft { ..complete, phrases: [] }
+  expect gaps_in(Draft { ..silent, timeouts: [starts, reloads] }) == []
+  expect gaps_in(Draft { ..silent, timeouts: [starts] }) == [:no_ready_phrase(:reloading)]
+  expect gaps_in(Draft {
+    ..silent,
+    timeouts: [Timeout { ..starts, remedy: :stop(:winch) }, reloads],
+  }) == [:no_ready_phrase(:starting)]
+}
+
 test "a held stop needs a wait that ends before the kill" {
   expect gaps_in(Draft { ..complete, stop_wait: none }) == [:no_stop_wait]
   expect gaps_in(Draft { ..complete, stop_wait: 30s }) == [:wait_not_below_limit]

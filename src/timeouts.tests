@@ -61,6 +61,27 @@ const accepting: ScriptStep = :stdout("accepting connections\n")
 const loaded: ScriptStep = :stdout("configuration loaded\n")
 const hangs: ScriptStep = :sleep(1h)
 
+test "a service that prints nothing is reloaded and stopped by timeouts alone" {
+  rules = base.lines().filter(line => not line.contains("->")).join("\n")
+    + "\ntimeout starting 1s ready\ntimeout reloading 1s ready"
+  sent: Timeline = [(200ms, :hup), (400ms, :hup), (1.5s, :hup), (3.5s, :term)]
+  expect play(rules, [:sleep(3.51s)], sent) == Played {
+    got: [(1s, :hup), (2s, :hup), (3.5s, :winch)],
+    exit_code: 0,
+    log: [
+      "#1 HUP at 0.200s while starting: delivered as HUP at 1.000s",
+      "#2 HUP at 0.400s while starting: merged into #1",
+      "starting timed out at 1.000s: taken as ready",
+      "#3 HUP at 1.500s while reloading: delivered as HUP at 2.000s",
+      "reloading timed out at 2.000s: taken as ready",
+      "reloading timed out at 3.000s: taken as ready",
+      "#4 TERM at 3.500s while ready: delivered as WINCH at 3.500s",
+      "4 received: 3 delivered, 1 merged, 0 dropped",
+      "the service exited with code 0",
+    ],
+  }
+}
+
 test "a service that never gets ready is given up on, whatever else it prints" {
   rules = base + "timeout starting 1s stop WINCH"
   warming = List.filled(50, 0).flat_map(_ => [ScriptStep.stdout("warming up\n"), :sleep(100ms)])
