@@ -215,6 +215,14 @@ type Model {
   unfinished: List<Text> = ["", ""],
   is_reload_held: Bool = false,
   is_stop_requested: Bool = false,
+  // The steps after which each state is taken as ready, if it has a timeout.
+  timeouts: Map<State, Int> = Map(),
+  steps_in_state: Int = 0,
+}
+
+fn Model.move_to(edit self, state: State) {
+  @state = state
+  @steps_in_state = 0
 }
 
 fn winner(state: State, line: Str) -> Phrase? {
@@ -223,15 +231,22 @@ fn winner(state: State, line: Str) -> Phrase? {
 
 fn Model.hear(edit self, line: Str) {
   phrase = winner(@state, line) else return
-  @state = phrase.to
+  @move_to(phrase.to)
   if phrase.from is :ready and phrase.to is :reloading | :starting {
     after = line.split_text(phrase.text).last() else panic("a split has at least one part")
-    if winner(@state, after) is some(second) { @state = second.to }
+    if winner(@state, after) is some(second) { @move_to(second.to) }
   }
 }
 
 // Returns what the service should get in this step.
 fn Model.follow(edit self, step: Step) -> List<Signal> {
+  @steps_in_state += 1
+  got = @take_in(step) + @release()
+  if @timeouts.get(@state) is some(limit) and @steps_in_state >= limit { @move_to(:ready) }
+  got + @release()
+}
+
+fn Model.take_in(edit self, step: Step) -> List<Signal> {
   match step {
     :prints(stream, piece) => {
       text = @unfinished[Int(stream)] + piece
@@ -244,16 +259,20 @@ fn Model.follow(edit self, step: Step) -> List<Signal> {
     :is_sent(_) => return [:usr2]
   }
 
+  []
+}
+
+fn Model.release(edit self) -> List<Signal> {
   if @state is not :ready { return [] }
   if @is_stop_requested {
-    @state = :stopping
+    @move_to(:stopping)
     return [:winch]
   }
 
   if not @is_reload_held or @unfinished.any(line => winner(:ready, line) is not none) { return [] }
   if @unfinished.any(line => line.contains("ok")) { return [] }  // That would end the reload.
   @is_reload_held = false
-  @state = :reloading
+  @move_to(:reloading)
   [:hup]
 }
 
@@ -261,5 +280,20 @@ test "each signal is sent just when it's safe, wherever the output is cut" (seed
   var rng = random.new(seed), model = Model {}
   steps = draw_steps(edit rng)
   got = play(drawn_table(), steps).got
+  for at, step in steps { expect (at, got[at]) == (at, model.follow(step)) }
+}
+
+test "timeouts release just the signals that they should, wherever the output is cut" (seed: Int) {
+  var rng = random.new(seed), model = Model {}, rules = drawn_table()
+  for state in [State.starting, :reloading] {
+    count = 1 + rng.below(8)
+    model.timeouts[state] = count
+
+    // It's a little longer than its steps, so that it never ties with the last of them.
+    rules.add("\ntimeout {state} {(step_time * count + 10us).micros()}us ready")
+  }
+
+  steps = draw_steps(edit rng)
+  got = play(rules, steps).got
   for at, step in steps { expect (at, got[at]) == (at, model.follow(step)) }
 }
