@@ -81,16 +81,20 @@ def is_running(pid):
     return False
 
 
+def peak_memory(process):
+    return int(re.search(r"VmHWM:\s+(\d+) kB", read(f"/proc/{process.pid}/status"))[1]) << 10
+
+
 def got():
     return [int(line) for line in read("got").split()]
 
 
 @contextlib.contextmanager
-def launch(code, log=("--log", "log"), **options):
+def launch(code, log=("--log", "log"), timeouts="", **options):
     with contextlib.suppress(FileNotFoundError):
         os.remove("pid")
     with open("table", "w") as table:
-        table.write(TABLE)
+        table.write(TABLE + timeouts)
     command = [os.environ["PROGRAM"], "run", "--table", "table", *log, sys.executable, "-c", SERVICE + code]
     with open("out", "w") as out:
         process = subprocess.Popen(command, **{"stdin": subprocess.DEVNULL, "stdout": out, **options})

@@ -12,8 +12,8 @@ import sys
 import time
 
 from harness import (
-    GRACE, SLACK, STOP, STOP_LIMIT, expect_kill_at_limit, got, is_running, read, run_tests, wait_until,
-    wait_until_ready, wrapper,
+    GRACE, SLACK, STOP, STOP_LIMIT, expect_kill_at_limit, got, is_running, peak_memory, read, run_tests,
+    wait_until, wait_until_ready, wrapper,
 )
 
 
@@ -121,10 +121,6 @@ time.sleep(0.5)"""
             assert process.wait(30) == 0 and f"1 received: {reloads} delivered" in read("log")
         for name in ("go", "log"):
             os.remove(name)
-
-
-def peak_memory(process):
-    return int(re.search(r"VmHWM:\s+(\d+) kB", read(f"/proc/{process.pid}/status"))[1]) << 10
 
 
 def test_a_full_backlog_stops_growing_and_holds_a_reload_until_the_reader_moves():
