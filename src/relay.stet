@@ -133,8 +133,9 @@ fn Relay.read(edit self, index: Size, limit: Int) -> List<Line> {
   source.progress = :caught_up
   var lines = List<Line>()
 
-  // Reading until the pipe is empty would let a flood of output hold up a stop.
-  for _ in 0..max_pipe_bytes / chunk_bytes {
+  // Reading until the pipe is empty would let a flood of output hold up a stop. This many reads
+  // reach all that a pipe can hold, and then its end.
+  for _ in 0..max_pipe_bytes / chunk_bytes + 1 {
     var chunk = List<u8>()
     chunk.reserve(chunk_bytes)  // A read stops at the list's capacity.
     match Net.read_some(source.pipe, edit chunk, chunk_bytes) {
@@ -148,8 +149,11 @@ fn Relay.read(edit self, index: Size, limit: Int) -> List<Line> {
 
     is_full = chunk.size == chunk_bytes
     lines.append(source.scanner.scan(chunk))
+
+    // Only another read can tell whether the stream has closed, and so ended a line with a phrase.
+    may_have_ended_line = not chunk.is_empty() and not source.scanner.unfinished().is_empty()
     if not chunk.is_empty() { Backlog.add(source.stream, chunk) }
-    if not is_full { break }
+    if not is_full and not may_have_ended_line { break }
     _ = tasks.sleep(0s)  // Lets the chunk be written while the service fills the pipe again.
   }
 

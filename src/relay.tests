@@ -84,6 +84,12 @@ test "a line is unfinished until its stream closes, and nothing is added to the 
   expect take_piece() == "ready".bytes and Backlog.size(:output) == 0
 }
 
+test "a last line is heard as soon as it's read, if its stream has already closed" {
+  start = each(0, chunk_bytes - 5)  // The fake's pipe holds no more. test/timeouts.py has 1 MiB.
+  var relay = relay_for(service_after([:stdout(" ".repeat(start) + "ready")]))
+  expect relay.listen(is_urgent: true) == [[Found { index: 0, start }]]
+}
+
 test "streams that are joined are heard and passed on as one" {
   Exec.register("service", Script { steps: [:stderr("ready\n"), :stdout("rereading\n")] })
   service = process.start("service", [], joins_streams: true)

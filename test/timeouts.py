@@ -79,6 +79,16 @@ def test_a_suspended_wrapper_hears_a_phrase_before_it_times_out():
     assert while_suspended(code) == 0 and "timed out" not in read("log")
 
 
+def test_a_suspended_wrapper_hears_a_line_that_a_closed_stream_ended_before_it_times_out():
+    for size in (100, 1 << 20):
+        code = f"""
+fcntl.fcntl(1, fcntl.F_SETPIPE_SZ, 1 << 20)
+os.write(1, b"is ready".rjust({size})); os.close(1); time.sleep({TIMEOUT + 1.5}); os._exit(0)"""
+        assert while_suspended(code) == 0 and "timed out" not in read("log")
+        for name in ("paused", "go"):
+            os.remove(name)
+
+
 def test_a_suspended_wrapper_sees_the_service_end_before_it_times_out():
     assert while_suspended("sys.exit(3)") == 3 and "timed out" not in read("log")
 
