@@ -33,6 +33,12 @@ const timed_out_code: u8 = 124
 
 // A service that was given up on has failed, however it then ended.
 pub fn Report.exit_code(self) -> u8 {
+  claim if @firings.any(firing => firing.effect is :sent(_) | :not_sent(_)) {
+    result == 124
+  } else {
+    result == @ending.exit_code()
+  }
+
   gave_up = @firings.any(firing => firing.effect is not :taken_as_ready)
   if gave_up { timed_out_code } else { @ending.exit_code() }
 }
@@ -41,9 +47,18 @@ type Event = signal(Entry) | timeout(Firing)
 
 // Merges the signals and the timeouts, which are each in order of time. A signal wins a tie.
 fn Report.events(self) -> List<Event> {
+  // Each of them is there once, and keeps its order.
+  claim entries_in(result) == @entries and firings_in(result) == @firings
+
   var events = List<Event>(), next: Size = 0
-  for entry in @entries {
+  for at, entry in @entries {
+    invariant next <= @firings.size
+    invariant entries_in(events) == @entries[..at] and firings_in(events) == @firings[..next]
+
     while @firings.get(next) is some(firing) and firing.at < entry.arrival.at {
+      invariant next <= @firings.size
+      invariant entries_in(events) == @entries[..at] and firings_in(events) == @firings[..next]
+
       events.push(:timeout(firing))
       next += 1
     }
@@ -51,8 +66,21 @@ fn Report.events(self) -> List<Event> {
     events.push(:signal(entry))
   }
 
-  for firing in @firings[next..] { events.push(:timeout(firing)) }
+  for at in next..@firings.size {
+    invariant entries_in(events) == @entries and firings_in(events) == @firings[..at]
+
+    events.push(:timeout(@firings[at]))
+  }
+
   events
+}
+
+spec fn entries_in(events: [Event]) -> [Entry] {
+  events.filter_map(event => if event is :signal(entry) { some(entry) } else { none })
+}
+
+spec fn firings_in(events: [Event]) -> [Firing] {
+  events.filter_map(event => if event is :timeout(firing) { some(firing) } else { none })
 }
 
 // Each line begins with the wrapper's name, since it may share a stream with the service's lines.
@@ -87,6 +115,9 @@ pub fn Report.text(self) -> Text {
 fn heading(began: Moment) -> Text { "sigtrans: closing log of the run that began at {began}\n" }
 
 fn Event.line(self) -> Text {
+  claim if self is :signal(entry) { result == line_for(entry) }
+  claim if self is :timeout(firing) { result.starts_with("sigtrans: {firing.state} timed out at ") }
+
   match self {
     :signal(entry) => line_for(entry)
     :timeout(firing) => line_for_timeout(firing)

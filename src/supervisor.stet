@@ -99,6 +99,25 @@ fn Supervisor.watch(edit self, service: Process, edit relay: Relay, edit signals
     last Relay.listen returned answer and answer == lines
   }
 
+  // A timeout only fires once this round's lines and signals have been taken in.
+  claim before Translator.time_out(_, _, _, is_behind) {
+    Relay.listen.calls.size == Translator.advance.calls.size + 1
+      and Translator.hear.calls.size == count_lines()
+      and last Supervisor.must_decide returned true
+      and Inbox.take_all.calls.size
+        == Supervisor.must_decide.calls.count(call => call.result == true)
+      and last Relay.is_behind returned answer
+      and answer == is_behind
+  }
+
+  // Every round that has anything to decide gives the timeout its turn, by a time that was read.
+  claim before Translator.advance { Translator.time_out.calls.size == Inbox.take_all.calls.size }
+  claim before Translator.time_out(_, known_until, now) {
+    (any Supervisor.now returned earlier { known_until == earlier })
+      and last Supervisor.now returned time
+      and now == time
+  }
+
   // The limits are measured by the clock's latest reading.
   claim before Translator.advance(_, now, _) { last Supervisor.now returned time and now == time }
 
@@ -147,6 +166,7 @@ spec fn count_taken() -> Int { Inbox.take_all.calls.sum(call => call.result?.siz
 // Whether any signal is held or is waiting to be taken, or a timeout is counting.
 fn Supervisor.must_decide(self, edit signals: Inbox) -> Bool {
   claim if not @translator.ledger.held.is_empty() { result }
+  claim if @translator.timeout_time() is not none { result }
 
   @awaits_phrase() or signals.has_any()
 }
@@ -180,6 +200,9 @@ fn Supervisor.time_left(self, now: Duration, is_behind: Bool) -> Duration {
       and (not @is_holding() or result <= at + @translator.rules.stop_wait - now)
   }
 
+  // Nor is it when a timeout falls due, unless that has to wait for the reader.
+  claim if @translator.timeout_time() is some(due) and not is_behind { result <= due - now }
+
   deadline = @translator.next_deadline() else @leaving_time()
   left = if deadline is some(time) { time - now } else { forever }
 
@@ -212,6 +235,9 @@ fn Supervisor.hear_all(edit self, lines: [Line]) {
   claim before Translator.hear(_, line) { line == lines[Translator.hear.calls.size] }
   claim Translator.hear.calls.size == lines.size
 
+  // The clock is read after the lines were, so a state's time never starts before its line came.
+  claim before Translator.hear(_, _, now) { last Supervisor.now returned time and now == time }
+
   now = @now()
   for line in lines { @translator.hear(line, now) }
 }
@@ -229,7 +255,8 @@ fn Supervisor.receive_all(edit self, arrived: [Signal]) {
 }
 
 fn Supervisor.close(edit self, edit signals: Inbox, exit: Exit, lost_output: Bool) -> Finished {
-  // The report has every signal in the ledger.
+  // The report has every signal in the ledger, and every timeout that fired.
+  claim result.report.firings == (old @translator).firings
   claim @translator.ledger.held.is_empty()
   claim is_permutation(result.report.entries, @translator.ledger.settled)
   claim result.report.entries.size == (old @translator).ledger.size() + count_taken()

@@ -85,6 +85,7 @@ spec fn count_reloads(rows: [Row]) -> Int {
 pub fn Translator.new(rules: SignalTable) -> Translator {
   claim result.state is :starting and result.ledger.size() == 0 and identical(result.rules, rules)
   claim result.stop_requested_at is none and not result.was_killed and not result.has_ended
+  claim result.entered_at == 0s and result.firings.is_empty()
 
   Translator { rules }
 }
@@ -159,6 +160,8 @@ pub fn Translator.receive(edit self, signal: Signal, now: Duration) {
   }
 
   claim @was_killed == old @was_killed and @has_ended == old @has_ended
+  claim @entered_at == if @state == old @state { old @entered_at } else { now }
+  claim @firings == old @firings
 
   arrival = Arrival { signal, at: now, state: @state }
   row = @rules.row(signal) else {
@@ -282,6 +285,14 @@ pub fn Translator.hear(edit self, line: [Found], now: Duration) {
     }
   }
 
+  // A line that changes the state restarts its time, and no other line does.
+  claim @entered_at
+    == if line.any(found => leads_out(@rules, old @state, found, 0)) {
+      now
+    } else {
+      old @entered_at
+    }
+
   // A service that says it's no longer ready only counts as ready if it then says so again.
   claim if old @state is :ready
       and @state is :ready
@@ -323,6 +334,14 @@ spec fn wins(rules: SignalTable, state: State, line: [Found], at: Int, from_byte
   }
 }
 
+// When the state's time is up. There's no such time for a service that has ended, and after a stop
+// request there's only one for a `ready` timeout.
+spec fn due_time(translator: Translator) -> Duration? {
+  timeout = try translator.rules.timeout(translator.state)
+  applies = timeout.remedy is :ready or translator.stop_requested_at is none
+  if applies and not translator.has_ended { translator.entered_at + timeout.length } else { none }
+}
+
 // The timeout that will fire if nothing else happens.
 fn Translator.counting(self) -> Timeout? {
   timeout = try @rules.timeout(@state)
@@ -332,6 +351,8 @@ fn Translator.counting(self) -> Timeout? {
 
 // Returns when `time_out` has to be called next, or none if no timeout is counting.
 pub fn Translator.timeout_time(self) -> Duration? {
+  claim result == due_time(self)
+
   @counting().map(timeout => @entered_at + timeout.length)
 }
 
@@ -339,6 +360,57 @@ pub fn Translator.timeout_time(self) -> Duration? {
 // been taken in, unless `is_behind` says that some output is unread. As with `hear`, it's `advance`
 // that releases what's held.
 pub fn Translator.time_out(edit self, known_until: Duration, now: Duration, is_behind: Bool) {
+  spec fires = not is_behind and due_time(old self) is some(due) and known_until >= due
+  spec remedy = (old @rules).timeout(old @state)?.remedy
+
+  // Nothing happens unless it's due, and then it's recorded once.
+  claim if not fires { identical(self, old self) and Service.signal never called }
+  claim if fires {
+    @firings.size == (old @firings).size + 1
+      and @firings.starts_with(old @firings)
+      and @firings.last() is some(firing)
+      and firing.state == old @state
+      and firing.at == now
+  }
+
+  // It can't fire again until the service has entered that state again.
+  claim if fires { @state != old @state or due_time(self) is none }
+
+  // `ready` only changes the state, as a phrase would.
+  claim if fires and remedy is some(:ready) {
+    @state is :ready
+      and @firings.last()?.effect is some(:taken_as_ready)
+      and identical(@ledger, old @ledger)
+      and @stop_requested_at == old @stop_requested_at
+      and Service.signal never called
+  }
+
+  // `stop` is a stop request that's sent at once, and is only recorded as sent if it really was.
+  claim before Service.signal(sent) { remedy is some(:stop(asked)) and sent == asked }
+  claim if fires and remedy is some(:stop(asked)) {
+    @stop_requested_at == now
+      and @ledger.held.is_empty()
+      and Service.signal.calls.size == 1
+      and if Service.signal returned true {
+        @state is :stopping and @firings.last()?.effect == :sent(asked)
+      } else {
+        @state == old @state and @firings.last()?.effect == :not_sent(asked)
+      }
+  }
+
+  // No timeout reloads the service, moves a stop's limits or takes a held stop away.
+  claim before Service.signal(sent) { not is_reload_signal(old @rules.rows, sent) }
+  claim if old @stop_requested_at is not none {
+    @stop_requested_at == old @stop_requested_at and identical(@ledger, old @ledger)
+  }
+
+  claim @entered_at == if @state == old @state { old @entered_at } else { now }
+  claim @was_killed == old @was_killed and @has_ended == old @has_ended
+  claim @ledger.size() == old @ledger.size()
+  claim every kind: Signal {
+    count_logged(@ledger, kind) == count_logged(old @ledger, kind)
+  }
+
   timeout = @counting() else return
   if is_behind or known_until < @entered_at + timeout.length { return }
 
@@ -442,6 +514,8 @@ pub fn Translator.advance(edit self, now: Duration, is_behind: Bool, unfinished:
 
   claim @was_killed == (old @was_killed or Service.kill called)
   claim @stop_requested_at == old @stop_requested_at and @has_ended == old @has_ended
+  claim @entered_at == if @state == old @state { old @entered_at } else { now }
+  claim @firings == old @firings
   claim @ledger.size() == old @ledger.size()
   claim every kind: Signal {
     count_logged(@ledger, kind) == count_logged(old @ledger, kind) + count_sent(kind)
@@ -522,7 +596,7 @@ pub fn Translator.end(edit self) {
   }
 
   claim @stop_requested_at == old @stop_requested_at and @was_killed == old @was_killed
-  claim @state == old @state
+  claim @state == old @state and @firings == old @firings
 
   @ledger.drop_held(:service_ended)
   @has_ended = true
