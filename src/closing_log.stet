@@ -56,7 +56,6 @@ fn Report.events(self) -> List<Event> {
     invariant entries_in(events) == @entries[..at] and firings_in(events) == @firings[..next]
 
     while @firings.get(next) is some(firing) and firing.at < entry.arrival.at {
-      invariant next <= @firings.size
       invariant entries_in(events) == @entries[..at] and firings_in(events) == @firings[..next]
 
       events.push(:timeout(firing))
