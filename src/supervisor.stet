@@ -110,6 +110,11 @@ fn Supervisor.watch(edit self, service: Process, edit relay: Relay, edit signals
       and answer == is_behind
   }
 
+  // No round skips asking whether there's anything to decide.
+  claim before Translator.advance {
+    Supervisor.must_decide.calls.size == Translator.advance.calls.size + 1
+  }
+
   // Every round that has anything to decide gives the timeout its turn, by a time that was read.
   claim before Translator.advance { Translator.time_out.calls.size == Inbox.take_all.calls.size }
   claim before Translator.time_out(_, known_until, now) {
