@@ -1,9 +1,7 @@
 # Notes
 
 ## Open questions about the spec
-- A timeout counts from when the wrapper hears the line that enters its state. No timeout counts while the
-  service is ready, so a reader that's 256 KiB behind can keep "shutting down" unheard, and its timeout
-  unstarted, until that reader moves or a signal comes. Should the wrapper read on there too?
+None.
 
 ## Rules that must always hold
 1. My service is never told to reload unless it's ready. Nor is it once the wrapper has read a phrase
@@ -23,6 +21,8 @@
 8. A timeout that's due fires once, and is in the closing log once. It only waits for the lines and
    signals that have already arrived, and for a reader that has left 16 MiB unread.
 9. No timeout delays a stop, or lets a reload through after a stop request.
+10. The `--states` file shows only states that the wrapper entered, each entry once and in order.
+11. No line is missing from the `--states` file unless the closing log says so.
 
 ## Other rules
 - Phrases are case-sensitive, and a line may be of any length. Only a line that finds the service ready
@@ -53,8 +53,8 @@
   Ctrl-C ends the wait for a table that comes through a pipe.
 - The log is only written when the run closes. Until then it takes about 32 bytes of memory a signal,
   and about 240 while it's written.
-- A `--log` that can't be written is refused before the service starts. A file that's locked, or a
-  pipe that has no reader yet, is accepted without a wait.
+- A `--log` or `--states` that can't be written is refused before the service starts. A file that's
+  locked, or a pipe that has no reader yet, is accepted without a wait.
 - The service gets the wrapper's environment, except for variables whose names begin with STET_.
 - The service gets the wrapper's input, unless that's a terminal. Its output and errors pass through
   unchanged. If the wrapper's own two lead to one place, as on a terminal or after `2>&1`, the service
@@ -74,3 +74,10 @@
   as on a full disk, an exit code of 0 becomes 101.
 - If the `--log` file can't be written in the end, the log goes to standard error, with exit code 125.
   A file that's locked, or a stream such as /dev/stdout that isn't read, gets half of the log's time.
+- A `--states` file that's locked, has no reader yet or isn't being read holds up neither the service
+  nor a signal or a limit. Its lines wait in memory, however many there are, and keep their times.
+- When the run closes, those lines get the first half of the log's time, and the log gets what they
+  leave. Any that are still waiting then count as not written. Signals are observed until then.
+- `ended` comes once the service's output has been passed on or given up on, so it can be later than
+  the service's exit. A held stop that's sent at `stop-wait` isn't "after a timeout".
+- A `--states` pipe stays open until the log has been written, so one reader can take both.
