@@ -5,6 +5,7 @@ import ./ledger { DropReason, Effect, Firing, Outcome }
 import ./phrases { Scanner }
 import ./signal_table { Action, Delivery, Draft, Phrase, Remedy, Row, State, Timeout }
 import ./signals { Signal }
+import ./state_log { Change, Changes, StateLog }
 import ./translator { Service, Translator }
 
 const stop_wait = 2s
@@ -134,6 +135,7 @@ type Model {
   state: State = :starting,
   time_in_state: Duration = 0s,
   firings: List<Firing> = [],
+  changes: List<Change> = [Change { state: :starting, at: 0s }],
   now: Duration = 0s,
   first_stop: Duration? = none,
   requests: List<Request> = [],
@@ -146,8 +148,10 @@ type Model {
 }
 
 fn Model.move_to(edit self, state: State) {
-  if state != @state { @time_in_state = 0s }
+  if state == @state { return }
   @state = state
+  @time_in_state = 0s
+  @changes.push(Change { state, at: @now })
 }
 
 fn Model.send(edit self, delivery: Delivery) -> Outcome {
@@ -232,6 +236,7 @@ fn Model.time_out(edit self) {
     @move_to(:ready)
   }
 
+  if @state != state { @changes[@changes.size - 1].by_timeout = true }
   @firings.push(Firing { state, at: @now, effect })
 }
 
@@ -287,7 +292,8 @@ fn play(seed: Int) -> Translator {
   var model = Model { rows, timeouts }
   var recorder = Recorder {}, scanner = Scanner.new(changes.map(wording))
 
-  with Service = edit recorder {
+  with Service = edit recorder, StateLog = Changes.new() {
+    var reported = List<Change>()
     for _ in 0..60 {
       match rng.below(100) {
         0..=34 => {
@@ -338,7 +344,8 @@ fn play(seed: Int) -> Translator {
       }
 
       expect wrapper.state == model.state and Service.got == model.sent
-      expect wrapper.firings == model.firings
+      reported.append(StateLog.take_all())
+      expect wrapper.firings == model.firings and reported == model.changes
       expect Service.kills == if model.is_killed { 1 } else { 0 }
     }
   }

@@ -177,4 +177,4 @@ fn describe_ending(ending: Ending) -> Text {
   }
 }
 
-fn seconds(time: Duration) -> Text { "{time.float_seconds().to_fixed(3)}s" }
+pub fn seconds(time: Duration) -> Text { "{time.float_seconds().to_fixed(3)}s" }

@@ -13,6 +13,7 @@ import ./inbox { Inbox }
 import ./outlet { Outlet, Outlets }
 import ./process
 import ./signal_table { SignalTable }
+import ./state_log { Changes, StateLog }
 import ./supervisor { Finished }
 import ./table_file { BadTable }
 import ./translator
@@ -129,8 +130,10 @@ fn serve(
   if options.log is some(file) { check_log(file, options.rules) }
 
   outlets = outlet.open()
-  Finished { report, time_for_log } =
+  Finished { report, time_for_log } = with StateLog = Changes.unwanted() {
     supervisor.run(rules, program, arguments, outlets, edit signals)
+  }
+
   is_logged = write_log(report.text(), options.log, outlets, time_for_log)
   if is_logged { report.exit_code() } else { lost_log_code }
 }

@@ -1,9 +1,10 @@
 // Decides what becomes of each signal. It's told what happened and when, and it reaches the service
-// only through the port below.
+// only through the port below. It tells the StateLog of each state that it enters.
 import ./ledger { Arrival, Effect, Firing, Ledger, Outcome }
 import ./phrases { Found }
 import ./signal_table { Delivery, Phrase, Row, SignalTable, State, Timeout, is_reload_signal }
 import ./signals { Signal }
+import ./state_log { Change, StateLog }
 
 pub port Service {
   // Returns false if the signal wasn't sent.
@@ -231,7 +232,12 @@ fn can_merge(later: Delivery, earlier: Delivery) -> Bool {
   later == earlier or (later is :stop(_) and earlier is :stop(_))
 }
 
-fn Translator.deliver(edit self, delivery: Delivery, now: Duration) -> Outcome {
+fn Translator.deliver(
+  edit self,
+  delivery: Delivery,
+  now: Duration,
+  by_timeout: Bool = false,
+) -> Outcome {
   // This is as of now, so a reload that was just sent rules out a second one.
   proved require if is_reload_signal(@rules.rows, delivery.signal()) {
     @state is :ready and delivery is :reload(_)
@@ -246,17 +252,18 @@ fn Translator.deliver(edit self, delivery: Delivery, now: Duration) -> Outcome {
   match delivery {
     :send(_) => {}
     :reload(_) => @enter(:reloading, now)
-    :stop(_) => if @state is not :stopping { @enter(:stopping, now) }
+    :stop(_) => if @state is not :stopping { @enter(:stopping, now, by_timeout) }
   }
 
   :delivered(delivery.signal(), now)
 }
 
-fn Translator.enter(edit self, state: State, now: Duration) {
+fn Translator.enter(edit self, state: State, now: Duration, by_timeout: Bool = false) {
   proved require @state is not :stopping
 
   @state = state
   @entered_at = now
+  StateLog.add(Change { state, at: now, by_timeout })
 }
 
 // Takes in a line of output. This releases nothing, since the next line may already say that it's
@@ -416,13 +423,13 @@ pub fn Translator.time_out(edit self, known_until: Duration, now: Duration, is_b
 
   effect: Effect = match timeout.remedy {
     :ready => {
-      @enter(:ready, now)
+      @enter(:ready, now, by_timeout: true)
       :taken_as_ready
     }
     :stop(signal) => {
       @ledger.drop_held(:timed_out)
       @stop_requested_at = now
-      if @deliver(:stop(signal), now) is :delivered(_, _) {
+      if @deliver(:stop(signal), now, by_timeout: true) is :delivered(_, _) {
         :sent(signal)
       } else {
         :not_sent(signal)

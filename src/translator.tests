@@ -1,3 +1,4 @@
+import ./state_log { Changes }
 import ./table_file
 
 const example: Str = embed "../example/old-service.table"
@@ -18,7 +19,7 @@ FakeService is Service {
   fn kill(edit self) { @kills += 1 }
 }
 
-with Service = FakeService {}
+with Service = FakeService {}, StateLog = Changes.new()
 
 fn starting() -> Translator { Translator.new(table_file.parse(example)) }
 
