@@ -5,7 +5,7 @@ import ./ledger { DropReason, Effect, Firing, Outcome }
 import ./phrases { Scanner }
 import ./signal_table { Action, Delivery, Draft, Phrase, Remedy, Row, State, Timeout }
 import ./signals { Signal }
-import ./state_log { Change, Changes, StateLog }
+import ./state_log { Change, Changes, Event, StateLog }
 import ./translator { Service, Translator }
 
 const stop_wait = 2s
@@ -293,7 +293,7 @@ fn play(seed: Int) -> Translator {
   var recorder = Recorder {}, scanner = Scanner.new(changes.map(wording))
 
   with Service = edit recorder, StateLog = Changes.new() {
-    var reported = List<Change>()
+    var reported = List<Event>()
     for _ in 0..60 {
       match rng.below(100) {
         0..=34 => {
@@ -344,8 +344,9 @@ fn play(seed: Int) -> Translator {
       }
 
       expect wrapper.state == model.state and Service.got == model.sent
-      reported.append(StateLog.take_all())
-      expect wrapper.firings == model.firings and reported == model.changes
+      reported.append(StateLog.take_all() else [])
+      expect reported == model.changes.map(change => Event.entered(change))
+      expect wrapper.firings == model.firings
       expect Service.kills == if model.is_killed { 1 } else { 0 }
     }
   }

@@ -27,6 +27,7 @@ pub data Report {
   reached_stop_limit: Bool = false,
   killed_leftovers: Bool = false,
   lost_output: Bool = false,
+  lost_states: Bool = false,
 }
 
 const timed_out_code: u8 = 124
@@ -107,6 +108,7 @@ pub fn Report.text(self) -> Text {
     text.add("sigtrans: some of the service's output couldn't be passed on\n")
   }
 
+  if @lost_states { text.add("sigtrans: some states couldn't be reported\n") }
   text.add("sigtrans: the service {describe_ending(@ending)}\n")
   text
 }

@@ -15,6 +15,7 @@ test "the log has a line for each signal, the totals and the ending" {
     reached_stop_limit: true,
     killed_leftovers: true,
     lost_output: true,
+    lost_states: true,
   }
 
   expect report.text() == """
@@ -27,6 +28,7 @@ test "the log has a line for each signal, the totals and the ending" {
     sigtrans: the stop limit ran out
     sigtrans: processes that the service left behind were killed
     sigtrans: some of the service's output couldn't be passed on
+    sigtrans: some states couldn't be reported
     sigtrans: the service was ended by KILL
 
     """

@@ -1,5 +1,5 @@
 // sigtrans check TABLE
-// sigtrans run --table TABLE [--log FILE] PROGRAM [ARGUMENT...]
+// sigtrans run --table TABLE [--log FILE] [--states FILE] PROGRAM [ARGUMENT...]
 //
 // Stands in front of a service, and translates the signals that it's sent according to its state.
 import cli
@@ -13,6 +13,7 @@ import ./inbox { Inbox }
 import ./outlet { Outlet, Outlets }
 import ./process
 import ./signal_table { SignalTable }
+import ./state_file
 import ./state_log { Changes, StateLog }
 import ./supervisor { Finished }
 import ./table_file { BadTable }
@@ -34,12 +35,16 @@ type Sigtrans =
   | run(program: cli.Setting, arguments: cli.Rest, Run)  // run a service behind a table
 
 data Run {
-  rules: cli.File,  // what each signal means in each state
-  log: cli.File?,   // add the closing log to this file, and not to standard error
+  rules: cli.File,    // what each signal means in each state
+  log: cli.File?,     // add the closing log to this file, and not to standard error
+  states: cli.File?,  // add a line to this file at each change of state
 }
 
 Sigtrans is cli.Cli
-Run is cli.Cli { rules as "-t --table TABLE", log as "-l --log FILE" }
+
+Run is cli.Cli {
+  rules as "-t --table TABLE", log as "-l --log FILE", states as "--states FILE"
+}
 
 const bad_setup_code: u8 = 2
 const lost_log_code: u8 = 125
@@ -66,10 +71,10 @@ fn check(file: cli.File) -> u8 {
   0
 }
 
-// Finds out now whether the log can be written, and not when the service has already run.
-fn check_log(file: cli.File, rules: cli.File) {
+// Finds out now whether a log can be written, and not when the service has already run.
+fn check_log(file: cli.File, rules: cli.File, name: Literal) {
   if io.is_same_file(file.path(), rules.path()) {
-    fail error.other("the log can't be the table's file")
+    fail error.other("{name} can't be the table's file")
   }
 
   // Waiting here would hold up a stop. So a pipe isn't opened, since it may have no reader yet, and
@@ -119,7 +124,7 @@ fn run(program: Setting, arguments: [Text], options: Run) -> u8 {
   }
 }
 
-// There's only an Inbox while signals are being caught. This fails if the log can't be used.
+// There's only an Inbox while signals are being caught. This fails if a log can't be used.
 fn serve(
   rules: SignalTable,
   program: Setting,
@@ -127,11 +132,16 @@ fn serve(
   options: Run,
   edit signals: Inbox,
 ) -> u8 {
-  if options.log is some(file) { check_log(file, options.rules) }
+  if options.log is some(file) { check_log(file, options.rules, "the log") }
+  if options.states is some(file) { check_log(file, options.rules, "the states' file") }
 
   outlets = outlet.open()
-  Finished { report, time_for_log } = with StateLog = Changes.unwanted() {
-    supervisor.run(rules, program, arguments, outlets, edit signals)
+  changes = if options.states is none { Changes.unwanted() } else { Changes.new() }
+  (Finished { report, time_for_log }, _) = with StateLog = take changes {
+    tasks.all(
+      () => supervisor.run(rules, program, arguments, outlets, edit signals),
+      () => if options.states is some(file) { state_file.write(file.path()) },
+    )
   }
 
   is_logged = write_log(report.text(), options.log, outlets, time_for_log)

@@ -1,39 +1,95 @@
-// The changes of state that are to be reported, and their wording. Adding one never waits.
+// The changes of state that are still to be reported, and their wording. The event loop adds to
+// them without ever waiting, and another task writes them out.
+import tasks
 import ./closing_log
 import ./signal_table { State }
 
 // An entry into a state. `by_timeout` says that a timeout led to it directly.
 pub data Change { state: State, at: Duration, by_timeout: Bool = false }
 
-pub fn Change.line(self) -> Text {
-  cause = if @by_timeout { " after a timeout" } else { "" }
-  "sigtrans: {@state} at {closing_log.seconds(@at)}{cause}\n"
+pub type Event = entered(Change) | ended(at: Duration)
+
+pub fn Event.line(self) -> Text {
+  match self {
+    :entered(change) => {
+      cause = if change.by_timeout { " after a timeout" } else { "" }
+      "sigtrans: {change.state} at {closing_log.seconds(change.at)}{cause}\n"
+    }
+    :ended(at) => "sigtrans: ended at {closing_log.seconds(at)}\n"
+  }
 }
 
-pub shared port StateLog = Changes { add, take_all }
+const added = tasks.Notify.new()
+const closing = tasks.Notify.new()
 
-pub type Changes { is_open: Bool, unwritten: List<Change> = [] }
+pub shared port StateLog = Changes { add, end, take_all, deadline, finish, progress }
+
+// It's `complete` once every line has been written, or if none is wanted.
+pub type Progress = writing | complete | failed
+
+pub type Changes {
+  progress: Progress,
+  unwritten: List<Event> = [],
+  // When to stop waiting for a lock or a reader. There's no such time until the run closes.
+  deadline: MonotonicTime? = none,
+}
 
 // A log that begins as every run does.
 pub fn Changes.new() -> Changes {
-  Changes { is_open: true, unwritten: [Change { state: :starting, at: 0s }] }
+  Changes { progress: :writing, unwritten: [:entered(Change { state: :starting, at: 0s })] }
 }
 
 // A log that keeps nothing.
-pub fn Changes.unwanted() -> Changes { Changes { is_open: false } }
+pub fn Changes.unwanted() -> Changes { Changes { progress: :complete } }
 
-fn Changes.add(edit self, change: Change) {
-  if @is_open { @unwritten.push(change) }
+fn Changes.add(edit self, change: Change) { @push(:entered(change)) }
+
+fn Changes.end(edit self, at: Duration, deadline: MonotonicTime) {
+  @push(:ended(at))
+  @deadline = deadline
+  closing.wake_all()
 }
 
-fn Changes.take_all(edit self) -> List<Change> { replace(edit @unwritten, []) }
+fn Changes.push(edit self, event: Event) {
+  if @progress is not :writing { return }
+  @unwritten.push(event)
+  added.wake_all()
+}
 
-expect Change { state: :reloading, at: 2.003s }.line() == "sigtrans: reloading at 2.003s\n"
+fn Changes.take_all(edit self) -> List<Event>? {
+  if @unwritten.is_empty() { none } else { replace(edit @unwritten, []) }
+}
 
-expect Change { state: :ready, at: 7.004s, by_timeout: true }.line()
+fn Changes.deadline(self) -> MonotonicTime? { @deadline }
+
+fn Changes.finish(edit self, is_complete: Bool) {
+  @progress = if is_complete { :complete } else { :failed }
+  @unwritten = []
+  closing.wake_all()
+}
+
+fn Changes.progress(self) -> Progress { @progress }
+
+// Waits for events, and takes all that there are. Returns none if the task is canceled.
+pub fn next_events() -> List<Event>? {
+  if added.wait_for_item(() => StateLog.take_all()) is :ok(events) { events } else { none }
+}
+
+// Waits until the writing has finished or failed, or the task is canceled.
+pub fn wait_for_writer() {
+  _ = closing.wait_until(() => StateLog.progress() is not :writing)
+}
+
+pub fn is_past_deadline() -> Bool {
+  StateLog.deadline() is some(deadline) and Clock.monotonic() >= deadline
+}
+
+expect Event.entered(Change { state: :ready, at: 7.004s, by_timeout: true }).line()
   == "sigtrans: ready at 7.004s after a timeout\n"
 
-test "a log that isn't wanted keeps nothing" with StateLog = Changes.unwanted() {
-  StateLog.add(Change { state: :ready, at: 1s })
-  expect StateLog.take_all() == []
+test "nothing is kept for a log that isn't wanted, or that has failed" {
+  var changes = each(Changes.unwanted(), Changes.new())
+  if changes.progress is :writing { changes.finish(is_complete: false) }
+  changes.add(Change { state: :ready, at: 1s })
+  expect changes.take_all() is none
 }

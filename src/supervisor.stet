@@ -11,6 +11,7 @@ import ./process { CannotStart, Exit, Process }
 import ./relay { Relay }
 import ./signal_table { SignalTable }
 import ./signals { Signal }
+import ./state_log { StateLog }
 import ./translator { Service, Translator }
 
 // How long past the stop limit the wrapper waits for the service to go and its output to be read,
@@ -268,6 +269,14 @@ fn Supervisor.close(edit self, edit signals: Inbox, exit: Exit, lost_output: Boo
 
   @translator.end()
   @receive_all(signals.take_all())
+
+  // The states come first, since the log says whether any were lost. They get up to half its time.
+  now = @now()
+  patience = @time_for_log(now)
+  StateLog.end(now, deadline: @began + now + patience / 2)
+  @wait_for_states(edit signals)
+  waited = min(@now() - now, patience / 2)
+
   report = Report {
     began: @began_on,
     entries: @translator.ledger.entries(),
@@ -276,10 +285,21 @@ fn Supervisor.close(edit self, edit signals: Inbox, exit: Exit, lost_output: Boo
     killed_leftovers: exit.killed_leftovers,
     reached_stop_limit: @translator.was_killed,
     lost_output,
+    lost_states: StateLog.progress() is not :complete,
   }
 
-  // No signal is read after this, so act as if a stop had just been requested, if none was.
-  now = @now()
+  Finished { report, time_for_log: patience - waited }
+}
+
+// No later signal can shorten this, so act as if a stop had just been requested, if none was.
+fn Supervisor.time_for_log(self, now: Duration) -> Duration {
   limit = @translator.kill_time() else now + @translator.rules.stop_limit
-  Finished { report, time_for_log: max(limit - now, 0s) + grace }
+  max(limit - now, 0s) + grace
+}
+
+fn Supervisor.wait_for_states(edit self, edit signals: Inbox) {
+  while StateLog.progress() is :writing {
+    _ = tasks.race(() => signals.wait(), () => state_log.wait_for_writer())
+    @receive_all(signals.take_all())
+  }
 }
