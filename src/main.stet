@@ -137,10 +137,14 @@ fn serve(
 
   outlets = outlet.open()
   changes = if options.states is none { Changes.unwanted() } else { Changes.new() }
-  (Finished { report, time_for_log }, _) = with StateLog = take changes {
+  (Finished { report, time_for_log }, _open_until_logged) = with StateLog = take changes {
     tasks.all(
       () => supervisor.run(rules, program, arguments, outlets, edit signals),
-      () => if options.states is some(file) { state_file.write(file.path()) },
+      () => if options.states is some(file) {
+        state_file.write(file.path(), outlets)
+      } else {
+        none
+      },
     )
   }
 

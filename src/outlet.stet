@@ -2,7 +2,7 @@
 import exec
 import io
 import net
-import unix { Stderr }
+import unix { Stderr, Terminal }
 
 // A write to a `stream` holds up only its own task, however slow the reader is. The others are for
 // when the system won't give the wrapper a descriptor of its own.
@@ -29,6 +29,16 @@ pub fn Outlets.named(self, path: Path) -> Outlet? {
   if io.is_same_file(path, "/dev/stdout") { return @output }
   if io.is_same_file(path, "/dev/stderr") { return @error }
   none
+}
+
+// Like `named`, for lines whose loss mustn't change the exit code. The runtime turns 0 into 101 if
+// standard output's stream meets a full disk or a closed terminal, but not if a plain write does.
+// So the stream is only used where there's a reader to wait for.
+pub fn Outlets.for_states(self, path: Path) -> Outlet? {
+  if not io.is_same_file(path, "/dev/stdout") { return @named(path) }
+
+  has_reader = io.stat(path)?.kind is some(:pipe | :socket) or Terminal.is_terminal(:output)
+  if has_reader { @output } else { :plain_output }
 }
 
 // Returns whether all of the bytes were written.

@@ -1,26 +1,31 @@
 // Writes the StateLog to the file that `--states` names. It has a task of its own, so that nothing
 // else waits for that file.
 import error
+import exec
 import io
+import net
 import tasks
+import ./outlet { Outlet, Outlets }
 import ./state_log { Event, StateLog }
 
 // Wording more lines than this without a pause would hold up the event loop.
 const batch_lines = 1 << 16
 
+// A pipe takes a write of this size whole or not at all, so giving up on one tears no line.
+const atomic_bytes = 4096
+
 const retry_time = 10ms
 
-type Writer { path: Path }
+// A pipe or a terminal is only opened once, since closing it would end its reader.
+type Writer { path: Path, outlets: Outlets, stream: net.Conn? = none }
 
 // Writes until the run has closed or a line is lost, and then tells the StateLog which it was.
-pub fn write(path: Path) {
-  var writer = Writer { path }
-  writer.write_all() catch _ {
-    StateLog.finish(is_complete: false)
-    return
-  }
-
-  StateLog.finish(is_complete: true)
+// Returns any stream that it opened, to be kept open in case the closing log goes there too.
+pub fn write(path: Path, outlets: Outlets) -> net.Conn? {
+  var writer = Writer { path, outlets }, is_complete = true
+  writer.write_all() catch _ { is_complete = false }
+  StateLog.finish(is_complete)
+  take writer.stream
 }
 
 fn Writer.write_all(edit self) {
@@ -47,8 +52,44 @@ fn Writer.write(edit self, lines: Str) {
   }
 }
 
-// Returns false, with nothing written, if the file is locked.
+// Returns false, with nothing written, if a file is locked or a pipe has no reader yet.
 fn Writer.try_write(edit self, lines: Str) -> Bool {
-  io.append_lines(@path, lines, wait: 0s) catch io.Error { reason: :busy, .. } { return false }
+  if @stream is none {
+    // This is asked even of a file, or the service's output would be written over these lines.
+    // If the system won't say, the path is taken to be a place of its own.
+    shared = @outlets.for_states(@path) catch _ { none }
+    if shared is some(own) {
+      send(own, lines)
+      return true
+    }
+
+    if io.stat(@path)?.kind is some(:pipe | :char_device) {
+      match Exec.open_stream(@path, :writes) {
+        :ok(stream) => @stream = stream
+        :failed(:closed) => return false
+        :failed(:invalid) => {}  // It's a device such as /dev/null, which is added to like a file.
+        :failed(reason) => fail io.error(@path, reason)
+      }
+    }
+  }
+
+  if @stream is some(stream) {
+    send(:stream(stream.id()), lines)
+  } else {
+    io.append_lines(@path, lines, wait: 0s) catch io.Error { reason: :busy, .. } { return false }
+  }
+
   true
+}
+
+fn send(to: Outlet, lines: Str) {
+  tasks.cancel_when(() => send_in_pieces(to, lines), () => state_log.wait_for_deadline())
+}
+
+fn send_in_pieces(to: Outlet, lines: [u8]) {
+  var rest = lines
+  while rest.first_items(atomic_bytes).find_last('\n') is some(end) {
+    if not to.write(rest[..=end]) { fail error.other("the stream didn't take the lines") }
+    rest = rest[end + 1..]
+  }
 }

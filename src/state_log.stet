@@ -80,6 +80,13 @@ pub fn wait_for_writer() {
   _ = closing.wait_until(() => StateLog.progress() is not :writing)
 }
 
+// Waits until the run has closed and its deadline has come, or the task is canceled.
+pub fn wait_for_deadline() {
+  if closing.wait_for_item(() => StateLog.deadline()) is :ok(deadline) {
+    _ = tasks.sleep(deadline - Clock.monotonic())
+  }
+}
+
 pub fn is_past_deadline() -> Bool {
   StateLog.deadline() is some(deadline) and Clock.monotonic() >= deadline
 }

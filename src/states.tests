@@ -1,4 +1,5 @@
-// Runs the real main with `--states` on a simulated machine.
+// Runs the real main with `--states` on a simulated machine. test/states.py has the cases that need
+// real pipes, terminals and locks.
 import exec { Script, ScriptStep }
 import sim
 import tasks

@@ -2,11 +2,14 @@
 program, $PROGRAM, in front of it."""
 import contextlib
 import os
+import pty
 import re
 import signal
+import socket
 import subprocess
 import sys
 import time
+import tty
 
 STOP_LIMIT = 2
 SLACK = 3  # for a busy machine
@@ -125,6 +128,55 @@ def expect_kill_at_limit(process, exit_code, leaves_after):
     wait_until(lambda: not is_running(service))
     assert STOP_LIMIT <= time.monotonic() - began < STOP_LIMIT + SLACK
     assert process.wait(leaves_after + SLACK) == exit_code
+
+
+# Each of these returns a stream's ends for reading and for writing.
+def pipe():
+    return os.pipe()
+
+
+def journal():
+    return [end.detach() for end in socket.socketpair()]
+
+
+def terminal():
+    master, other = pty.openpty()
+    tty.setraw(other)
+    return master, other
+
+
+def file():
+    stream = os.open("file", os.O_WRONLY | os.O_CREAT)
+    return os.open("file", os.O_RDONLY), stream
+
+
+def fill(stream):
+    """Leaves no room in a stream. A terminal makes a little more soon after it's first full."""
+    os.set_blocking(stream, False)
+    for _ in range(3):
+        with contextlib.suppress(BlockingIOError):
+            while True:
+                os.write(stream, b"x")
+        time.sleep(0.02)
+    os.set_blocking(stream, True)
+
+
+def read_to_end(stream, pause=0):
+    chunks = []
+    with contextlib.suppress(OSError):  # which is how a terminal ends
+        while chunk := os.read(stream, 4096):
+            chunks.append(chunk)
+            time.sleep(pause)
+    return b"".join(chunks)
+
+
+# The system can't open a socket by the name of its descriptor.
+LOG_PLACES = [
+    (kind, place)
+    for kind in (pipe, journal, terminal)
+    for place in ("default", "stderr", "stdout", "descriptor")
+    if (kind, place) != (journal, "descriptor")
+]
 
 
 def run_tests(definitions):

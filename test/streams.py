@@ -3,67 +3,15 @@
 import contextlib
 import fcntl
 import os
-import pty
 import random
 import signal
-import socket
 import subprocess
 import time
-import tty
 
 from harness import (
-    GRACE, SLACK, STOP, STOP_LIMIT, expect_kill_at_limit, got, launch, read, run_tests, wait_until,
-    wait_until_ready, wrapper,
+    GRACE, LOG_PLACES, SLACK, STOP, STOP_LIMIT, expect_kill_at_limit, file, fill, got, journal, launch, pipe,
+    read, read_to_end, run_tests, terminal, wait_until, wait_until_ready, wrapper,
 )
-
-
-# Each of these returns a stream's ends for reading and for writing.
-def pipe():
-    return os.pipe()
-
-
-def journal():
-    return [end.detach() for end in socket.socketpair()]
-
-
-def terminal():
-    master, other = pty.openpty()
-    tty.setraw(other)
-    return master, other
-
-
-def file():
-    stream = os.open("file", os.O_WRONLY | os.O_CREAT)
-    return os.open("file", os.O_RDONLY), stream
-
-
-def fill(stream):
-    """Leaves no room in a stream. A terminal makes a little more soon after it's first full."""
-    os.set_blocking(stream, False)
-    for _ in range(3):
-        with contextlib.suppress(BlockingIOError):
-            while True:
-                os.write(stream, b"x")
-        time.sleep(0.02)
-    os.set_blocking(stream, True)
-
-
-def read_to_end(stream, pause=0):
-    chunks = []
-    with contextlib.suppress(OSError):  # which is how a terminal ends
-        while chunk := os.read(stream, 4096):
-            chunks.append(chunk)
-            time.sleep(pause)
-    return b"".join(chunks)
-
-
-# The system can't open a socket by the name of its descriptor.
-LOG_PLACES = [
-    (kind, place)
-    for kind in (pipe, journal, terminal)
-    for place in ("default", "stderr", "stdout", "descriptor")
-    if (kind, place) != (journal, "descriptor")
-]
 
 
 def logging_to(stream, place):

@@ -1,0 +1,194 @@
+#!/usr/bin/env python3
+"""Tests the built program, $PROGRAM, with each kind of place that --states can name."""
+import contextlib
+import fcntl
+import os
+import re
+import signal
+import subprocess
+import time
+
+from harness import (
+    GRACE, LOG_PLACES, SLACK, STOP, STOP_LIMIT, expect_kill_at_limit, file, fill, got, pipe, read,
+    read_to_end, run_tests, terminal, wait_until, wrapper,
+)
+
+LOST = "sigtrans: some states couldn't be reported\n"
+WHOLE_RUN = ["starting", "ready", "reloading", "ready", "stopping", "ended"]
+
+
+def states_in(text):
+    return re.findall(r"sigtrans: (\w+) at \d+\.\d{3}s\n", text)
+
+
+def reporting_to(name, log="log"):
+    return {"log": ("--log", log, "--states", name)}
+
+
+def reporting_to_stream(stream, place):
+    if place == "descriptor":
+        return {**reporting_to(f"/dev/fd/{stream}"), "pass_fds": [stream]}
+    return {**reporting_to(f"/dev/{place}"), place: stream}
+
+
+PLACES = [(kind, place) for kind, place in LOG_PLACES if place != "default"]
+
+
+def reload_and_stop(process):
+    process.send_signal(signal.SIGHUP)
+    wait_until(got)
+    process.terminate()
+    wait_until(lambda: got() == [signal.SIGUSR1, STOP])
+
+
+@contextlib.contextmanager
+def reading_fifo(*command):
+    os.mkfifo("fifo")
+    with open("seen", "w") as seen:
+        reader = subprocess.Popen([*command, "fifo"], stdout=seen)
+    try:
+        yield reader
+    finally:
+        reader.kill()
+        reader.wait()
+
+
+def test_a_named_pipe_gets_each_line_as_it_comes_and_ends_with_the_run():
+    with reading_fifo("cat") as cat, wrapper("pause(); serve()", **reporting_to("fifo")) as process:
+        wait_until(lambda: states_in(read("seen")) == ["starting"])
+        open("go", "w").close()
+        wait_until(lambda: states_in(read("seen")) == ["starting", "ready"])
+        reload_and_stop(process)
+        assert process.wait(20) == 0 and cat.wait(20) == 0
+    assert states_in(read("seen")) == WHOLE_RUN and read("seen").count("\n") == 6 and LOST not in read("log")
+
+
+def test_one_reader_of_a_named_pipe_gets_the_states_and_then_the_log():
+    with reading_fifo("cat") as cat, wrapper("serve()", **reporting_to("fifo", log="fifo")) as process:
+        reload_and_stop(process)
+        assert process.wait(20) == 0 and cat.wait(20) == 0
+    states, log = read("seen").split("sigtrans: closing log")
+    assert states_in(states) == WHOLE_RUN and "2 received: 2 delivered" in log
+
+
+def test_a_reader_that_leaves_costs_only_the_states():
+    with reading_fifo("head", "-n", "1") as head, wrapper("pause(); serve()", **reporting_to("fifo")) as process:
+        assert head.wait(20) == 0
+        open("go", "w").close()
+        reload_and_stop(process)
+        assert process.wait(20) == 0
+    assert states_in(read("seen")) == ["starting"]
+    assert read("log").endswith(LOST + "sigtrans: the service exited with code 0\n")
+
+
+def test_lines_wait_for_a_named_pipe_to_get_a_reader():
+    os.mkfifo("fifo")
+    with wrapper("serve()", **reporting_to("fifo")) as process:
+        reload_and_stop(process)
+        seen = subprocess.run(["cat", "fifo"], stdout=subprocess.PIPE, text=True, timeout=20).stdout
+        assert states_in(seen) == WHOLE_RUN and process.wait(20) == 0 and LOST not in read("log")
+
+
+def test_lines_wait_for_a_lock_and_nothing_else_does():
+    with open("states", "w") as states:
+        fcntl.flock(states, fcntl.LOCK_EX)
+        with wrapper("serve()", stderr=subprocess.PIPE, **reporting_to("states")) as process:
+            reload_and_stop(process)
+            assert read("states") == ""
+            states.close()
+            assert process.wait(20) == 0 and process.stderr.read() == b""
+    assert states_in(read("states")) == WHOLE_RUN and LOST not in read("log")
+
+
+def test_a_lock_or_a_pipe_with_no_reader_is_given_up_on_and_signals_are_logged_until_then():
+    os.mkfifo("fifo")
+    with open("states", "w") as states:
+        fcntl.flock(states, fcntl.LOCK_EX)
+        for name in ("states", "fifo"):
+            with wrapper("sys.exit(3)", **reporting_to(name, log=f"{name}.log")) as process:
+                time.sleep(0.5)
+                process.send_signal(signal.SIGHUP)
+                assert process.wait((STOP_LIMIT + GRACE) / 2 + SLACK) == 3
+            assert LOST in read(f"{name}.log") and "#1 HUP" in read(f"{name}.log")
+
+
+def test_the_states_reach_any_stream_that_is_read():
+    for kind, place in PLACES + [(file, place) for place in ("stdout", "stderr", "descriptor")]:
+        reader, stream = kind()
+        with wrapper("serve()", **reporting_to_stream(stream, place)) as process:
+            os.close(stream)
+            reload_and_stop(process)
+            assert process.wait(20) == 0, (kind, place)
+        assert states_in(read_to_end(reader).decode()) == WHOLE_RUN, (kind, place)
+        with contextlib.suppress(FileNotFoundError):
+            os.remove("file")
+    assert LOST not in read("log")
+
+
+def test_the_states_and_the_output_can_share_a_file_by_its_name():
+    with wrapper("serve()", **reporting_to("out")) as process:
+        reload_and_stop(process)
+        assert process.wait(20) == 0
+    assert states_in(read("out")) == WHOLE_RUN and read("out").count("service is ready\n") == 2
+
+
+def test_the_states_can_be_thrown_away():
+    with wrapper("", **reporting_to("/dev/null")) as process:
+        assert process.wait(20) == 0 and LOST not in read("log")
+
+
+def test_no_stalled_stream_for_the_states_holds_up_a_stop_or_changes_the_exit_code():
+    with contextlib.ExitStack() as running:
+        processes = []
+        for kind, place in PLACES:
+            _, stream = kind()
+            fill(stream)
+            code = "signal.sigwait([signal.SIGRTMIN + 3])"
+            processes.append(running.enter_context(wrapper(code, **reporting_to_stream(stream, place))))
+
+        for process in processes:
+            process.send_signal(signal.SIGINT)
+        deadline = time.monotonic() + STOP_LIMIT + GRACE + SLACK
+        assert [process.wait(deadline - time.monotonic()) for process in processes] == [0] * len(PLACES)
+    assert read("log").count(LOST) == len(PLACES)
+
+
+def test_states_that_are_lost_on_standard_output_do_not_change_the_exit_code():
+    def full_disk():
+        return os.open("/dev/null", os.O_RDONLY), os.open("/dev/full", os.O_WRONLY)
+
+    for kind in (full_disk, terminal, pipe):
+        reader, stream = kind()
+        with wrapper("pause()", **reporting_to_stream(stream, "stdout")) as process:
+            os.close(reader)
+            open("go", "w").close()
+            assert process.wait(20) == 0 and LOST in read("log"), kind
+        for name in ("go", "log"):
+            os.remove(name)
+
+
+def test_a_burst_of_changes_is_reported_whole():
+    count = 200_000
+    code = f"sys.stdout.write('is ready\\n' + 'rereading... is ready\\n' * {count})"
+    expected = ["starting", "ready"] + ["reloading", "ready"] * count + ["ended"]
+    with reading_fifo("cat") as cat:
+        for name in ("states", "fifo"):
+            with wrapper(code, **reporting_to(name)) as process:
+                assert process.wait(60) == 0
+        assert cat.wait(20) == 0
+    is_whole = states_in(read("states")) == states_in(read("seen")) == expected
+    assert is_whole and LOST not in read("log")
+
+
+def test_a_flood_of_changes_behind_a_stalled_pipe_holds_up_no_stop_and_tears_no_line():
+    reader, stream = pipe()
+    code = "print('is ready', flush=True); os.execvp('yes', ['yes', 'rereading... is ready'])"
+    with wrapper(code, stdout=subprocess.DEVNULL, **reporting_to_stream(stream, "descriptor")) as process:
+        os.close(stream)
+        time.sleep(0.5)
+        expect_kill_at_limit(process, 137, leaves_after=GRACE)
+    seen = read_to_end(reader).decode()
+    assert seen.endswith("\n") and len(states_in(seen)) == seen.count("\n") > 1000 and LOST in read("log")
+
+
+run_tests(globals())
