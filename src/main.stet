@@ -29,6 +29,12 @@ claim never uses Exec.signal except [process.Target.kill]
 claim never uses translator.Service.signal except [translator.Translator.deliver]
 claim never uses translator.Service.kill except [translator.Translator.advance]
 
+// A state is only reported as the translator enters it, and the end as the run closes.
+claim never uses StateLog.add except [translator.Translator.enter]
+claim never uses StateLog.end except [supervisor.Supervisor.close]
+claim never uses StateLog.take_all except [state_file.Writer.write_all]
+claim never uses StateLog.finish except [state_file.write]
+
 // Translates, holds, merges or drops a service's signals according to its state.
 type Sigtrans =
   | check(file: cli.File)                                // check a table for gaps

@@ -22,6 +22,9 @@ type Writer { path: Path, outlets: Outlets, stream: net.Conn? = none }
 // Writes until the run has closed or a line is lost, and then tells the StateLog which it was.
 // Returns any stream that it opened, to be kept open in case the closing log goes there too.
 pub fn write(path: Path, outlets: Outlets) -> net.Conn? {
+  claim before StateLog.finish(is_complete) { is_complete == (Writer.write_all returned _) }
+  claim Writer.write_all.calls.size == 1 and StateLog.finish.calls.size == 1
+
   var writer = Writer { path, outlets }, is_complete = true
   writer.write_all() catch _ { is_complete = false }
   StateLog.finish(is_complete)
@@ -29,6 +32,25 @@ pub fn write(path: Path, outlets: Outlets) -> net.Conn? {
 }
 
 fn Writer.write_all(edit self) {
+  // All that's taken is written once and in order, and nothing is after a write has failed.
+  claim before Writer.write_events(_, events) {
+    last state_log.next_events returned taken and taken == some(events)
+  }
+
+  claim before Writer.write_events {
+    Writer.write_events.calls.size + 1 == state_log.next_events.calls.size
+  }
+
+  claim before state_log.next_events {
+    Writer.write_events.calls.size == state_log.next_events.calls.size
+      and Writer.write_events never failed
+  }
+
+  // It only succeeds once `ended` has been written.
+  claim if succeeds {
+    last Writer.write_events(_, events) returned _ and events.last() is some(:ended(_))
+  }
+
   loop {
     events = state_log.next_events() else fail error.other("the writer was canceled")
     @write_events(events)

@@ -10,6 +10,11 @@ pub data Change { state: State, at: Duration, by_timeout: Bool = false }
 pub type Event = entered(Change) | ended(at: Duration)
 
 pub fn Event.line(self) -> Text {
+  claim match self {
+    :entered(change) => result.starts_with("sigtrans: {change.state} at ")
+    :ended(_) => result.starts_with("sigtrans: ended at ")
+  }
+
   match self {
     :entered(change) => {
       cause = if change.by_timeout { " after a timeout" } else { "" }
@@ -36,15 +41,26 @@ pub type Changes {
 
 // A log that begins as every run does.
 pub fn Changes.new() -> Changes {
+  claim result.progress is :writing
+  claim result.unwritten is [:entered(first)] and first.state is :starting and first.at == 0s
+
   Changes { progress: :writing, unwritten: [:entered(Change { state: :starting, at: 0s })] }
 }
 
 // A log that keeps nothing.
 pub fn Changes.unwanted() -> Changes { Changes { progress: :complete } }
 
-fn Changes.add(edit self, change: Change) { @push(:entered(change)) }
+fn Changes.add(edit self, change: Change) {
+  claim if @progress is :writing { @unwritten == old @unwritten + [:entered(change)] }
+  claim @progress == old @progress
+
+  @push(:entered(change))
+}
 
 fn Changes.end(edit self, at: Duration, deadline: MonotonicTime) {
+  claim if @progress is :writing { @unwritten == old @unwritten + [:ended(at)] }
+  claim @progress == old @progress
+
   @push(:ended(at))
   @deadline = deadline
   closing.wake_all()
@@ -57,12 +73,17 @@ fn Changes.push(edit self, event: Event) {
 }
 
 fn Changes.take_all(edit self) -> List<Event>? {
+  claim (result else []) == old @unwritten and @unwritten.is_empty()
+  claim @progress == old @progress
+
   if @unwritten.is_empty() { none } else { replace(edit @unwritten, []) }
 }
 
 fn Changes.deadline(self) -> MonotonicTime? { @deadline }
 
 fn Changes.finish(edit self, is_complete: Bool) {
+  claim (@progress is :complete) == is_complete
+
   @progress = if is_complete { :complete } else { :failed }
   @unwritten = []
   closing.wake_all()

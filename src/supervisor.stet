@@ -140,6 +140,13 @@ fn Supervisor.watch(edit self, service: Process, edit relay: Relay, edit signals
   claim @translator.ledger.size() == (old @translator).ledger.size() + count_taken()
 
   while not @is_finished(relay) {
+    // Without these invariants the proof is slow.
+    invariant Relay.listen.calls.size == Translator.advance.calls.size
+    invariant Translator.hear.calls.size == count_lines()
+    invariant Inbox.take_all.calls.size
+      == Supervisor.must_decide.calls.count(call => call.result == true)
+    invariant @translator.ledger.size() == (old @translator).ledger.size() + count_taken()
+
     @wait(service, relay, edit signals)
 
     // A timeout goes by this time. If the wrapper is suspended further down, a later reading could
@@ -256,6 +263,7 @@ fn Supervisor.receive_all(edit self, arrived: [Signal]) {
   }
 
   claim @translator.ledger.size() == (old @translator).ledger.size() + arrived.size
+  claim if (old @translator).has_ended { @translator.has_ended and StateLog.add never called }
 
   for signal in arrived { @translator.receive(signal, @now()) }
 }
@@ -266,6 +274,14 @@ fn Supervisor.close(edit self, edit signals: Inbox, exit: Exit, lost_output: Boo
   claim @translator.ledger.held.is_empty()
   claim is_permutation(result.report.entries, @translator.ledger.settled)
   claim result.report.entries.size == (old @translator).ledger.size() + count_taken()
+
+  // `ended` is reported once, and last. The log says so unless every line has been written.
+  claim StateLog.end.calls.size == 1 and StateLog.add never called
+  claim last StateLog.progress returned progress
+    and result.report.lost_states == (progress is not :complete)
+
+  // That wait leaves the log at least half of its time.
+  claim result.time_for_log >= grace / 2
 
   @translator.end()
   @receive_all(signals.take_all())
@@ -298,6 +314,12 @@ fn Supervisor.time_for_log(self, now: Duration) -> Duration {
 }
 
 fn Supervisor.wait_for_states(edit self, edit signals: Inbox) {
+  proved require @translator.has_ended
+
+  claim @translator.ledger.size() == (old @translator).ledger.size() + count_taken()
+  claim @translator.has_ended and @translator.firings == (old @translator).firings
+  claim StateLog.add never called
+
   while StateLog.progress() is :writing {
     _ = tasks.race(() => signals.wait(), () => state_log.wait_for_writer())
     @receive_all(signals.take_all())

@@ -83,6 +83,12 @@ spec fn count_reloads(rows: [Row]) -> Int {
   Service.signal.calls.count(call => is_reload_signal(rows, call.args.kind) and call.result == true)
 }
 
+// Whether the current call has reported one entry into `to`, or none if the state stayed.
+spec fn has_reported(from: State, to: State, at: Duration, by_timeout: Bool) -> Bool {
+  StateLog.add.calls.size == (if to == from { 0 } else { 1 })
+    and every StateLog.add(change) returned _ { change == Change { state: to, at, by_timeout } }
+}
+
 pub fn Translator.new(rules: SignalTable) -> Translator {
   claim result.state is :starting and result.ledger.size() == 0 and identical(result.rules, rules)
   claim result.stop_requested_at is none and not result.was_killed and not result.has_ended
@@ -163,6 +169,7 @@ pub fn Translator.receive(edit self, signal: Signal, now: Duration) {
   claim @was_killed == old @was_killed and @has_ended == old @has_ended
   claim @entered_at == if @state == old @state { old @entered_at } else { now }
   claim @firings == old @firings
+  claim has_reported(old @state, @state, now, by_timeout: false)
 
   arrival = Arrival { signal, at: now, state: @state }
   row = @rules.row(signal) else {
@@ -300,6 +307,22 @@ pub fn Translator.hear(edit self, line: [Found], now: Duration) {
       old @entered_at
     }
 
+  // Each state that the line leads to is reported, in order, even if the line then leaves it.
+  claim if line.all(found => not leads_out(@rules, old @state, found, 0)) {
+    StateLog.add never called
+  }
+
+  claim every at, first in line {
+    if wins(@rules, old @state, line, at, 0) {
+      through = @rules.phrases[first.index].to
+      StateLog.add.calls.size == (if @state == through { 1 } else { 2 })
+        and StateLog.add.calls[0].args.change.state == through
+        and StateLog.add.calls[StateLog.add.calls.size - 1].args.change.state == @state
+    }
+  }
+
+  claim before StateLog.add(change) { change.at == now and not change.by_timeout }
+
   // A service that says it's no longer ready only counts as ready if it then says so again.
   claim if old @state is :ready
       and @state is :ready
@@ -412,6 +435,7 @@ pub fn Translator.time_out(edit self, known_until: Duration, now: Duration, is_b
   }
 
   claim @entered_at == if @state == old @state { old @entered_at } else { now }
+  claim has_reported(old @state, @state, now, by_timeout: true)
   claim @was_killed == old @was_killed and @has_ended == old @has_ended
   claim @ledger.size() == old @ledger.size()
   claim every kind: Signal {
@@ -522,6 +546,7 @@ pub fn Translator.advance(edit self, now: Duration, is_behind: Bool, unfinished:
   claim @was_killed == (old @was_killed or Service.kill called)
   claim @stop_requested_at == old @stop_requested_at and @has_ended == old @has_ended
   claim @entered_at == if @state == old @state { old @entered_at } else { now }
+  claim has_reported(old @state, @state, now, by_timeout: false)
   claim @firings == old @firings
   claim @ledger.size() == old @ledger.size()
   claim every kind: Signal {
@@ -533,6 +558,8 @@ pub fn Translator.advance(edit self, now: Duration, is_behind: Bool, unfinished:
     invariant if @stop_requested_at is none {
       @state == old @state or (old @state is :ready and @state is :reloading)
     }
+
+    invariant count_reloads((old @rules).rows) == 0 or @state is :reloading
 
     // Signals only leave the queue, so all that was true of those in it still is.
     invariant every held in @ledger.held { (old @ledger.held).has(held) }
@@ -604,6 +631,7 @@ pub fn Translator.end(edit self) {
 
   claim @stop_requested_at == old @stop_requested_at and @was_killed == old @was_killed
   claim @state == old @state and @firings == old @firings
+  claim StateLog.add never called
 
   @ledger.drop_held(:service_ended)
   @has_ended = true
