@@ -142,6 +142,7 @@ fn Supervisor.watch(edit self, service: Process, edit relay: Relay, edit signals
   while not @is_finished(relay) {
     // Without these invariants the proof is slow.
     invariant Relay.listen.calls.size == Translator.advance.calls.size
+    invariant Supervisor.must_decide.calls.size == Translator.advance.calls.size
     invariant Translator.hear.calls.size == count_lines()
     invariant Inbox.take_all.calls.size
       == Supervisor.must_decide.calls.count(call => call.result == true)
