@@ -75,9 +75,12 @@ None.
 - If the `--log` file can't be written in the end, the log goes to standard error, with exit code 125.
   A file that's locked, or a stream such as /dev/stdout that isn't read, gets half of the log's time.
 - A `--states` file that's locked, has no reader yet or isn't being read holds up neither the service
-  nor a signal or a limit. Its lines wait in memory, however many there are, and keep their times.
+  nor a signal or a limit. Its lines keep their times, and wait in memory at about 16 bytes each, however
+  many there are. The exception is a standard error that can't be written without blocking, as above.
 - When the run closes, those lines get the first half of the log's time, and the log gets what they
   leave. Any that are still waiting then count as not written. Signals are observed until then.
 - `ended` comes once the service's output has been passed on or given up on, so it can be later than
   the service's exit. A held stop that's sent at `stop-wait` isn't "after a timeout".
+- A `--states` line that's lost may leave its first part on a terminal, a socket or a failing disk. One
+  that's lost on standard output doesn't make the exit code 101.
 - A `--states` pipe stays open until the log has been written, so one reader can take both.
