@@ -64,6 +64,9 @@ os.rename("pid.new", "pid")
 
 STOP = signal.SIGRTMIN + 3
 
+# Runs a program without root's right to open anything.
+UNPRIVILEGED = ["setpriv", "--bounding-set=-all", "--inh-caps=-all"] if os.geteuid() == 0 else []
+
 
 def read(name):
     with contextlib.suppress(FileNotFoundError), open(name, errors="replace") as file:
@@ -93,12 +96,13 @@ def got():
 
 
 @contextlib.contextmanager
-def launch(code, log=("--log", "log"), timeouts="", **options):
+def launch(code, log=("--log", "log"), timeouts="", through=(), **options):
     with contextlib.suppress(FileNotFoundError):
         os.remove("pid")
     with open("table", "w") as table:
         table.write(TABLE + timeouts)
-    command = [os.environ["PROGRAM"], "run", "--table", "table", *log, sys.executable, "-c", SERVICE + code]
+    service = [sys.executable, "-c", SERVICE + code]
+    command = [*through, os.environ["PROGRAM"], "run", "--table", "table", *log, *service]
     with open("out", "w") as out:
         process = subprocess.Popen(command, **{"stdin": subprocess.DEVNULL, "stdout": out, **options})
     try:
