@@ -11,8 +11,8 @@ None.
    into it, and wherever its output was cut into pieces. It waits while an unfinished line has a phrase
    that would end it.
 3. Once I ask for a stop, no reload is delivered, not even one that was already held.
-4. A stop never waits beyond its limit, whatever the service does and whoever reads its output. No
-   unfinished line delays a stop.
+4. A stop never waits beyond its limit, whatever the service does and whoever owns or reads its output
+   or its errors. No unfinished line delays a stop.
 5. Every signal that was observed is in the closing log once, as delivered, merged or dropped, and
    "delivered" means that it was really sent.
 6. A table with a gap never starts my service.
@@ -62,8 +62,7 @@ None.
   different places stay apart.
 - A reader that's 256 KiB behind holds up the service, but no signal or limit. When a signal arrives
   or is held, a timeout is counting, or the other stream has a phrase, the wrapper reads on, and keeps
-  up to about 16 MiB of each stream. The exception is a standard error that the system won't let the
-  wrapper write without blocking. A `stop` timeout no longer counts after a stop request.
+  up to about 16 MiB of each stream. A `stop` timeout no longer counts after a stop request.
 - With 16 MiB of a stream unread, the service isn't known to be ready, so a reload waits until the
   reader moves. So does a timeout, and the service gets no extra time for having been held up. Other
   signals go by the last state heard.
@@ -76,7 +75,7 @@ None.
   A file that's locked, or a stream such as /dev/stdout that isn't read, gets half of the log's time.
 - A `--states` file that's locked, has no reader yet or isn't being read holds up neither the service
   nor a signal or a limit. Its lines keep their times, and wait in memory at about 16 bytes each, however
-  many there are. The exception is a standard error that can't be written without blocking, as above.
+  many there are.
 - When the run closes, those lines get the first half of the log's time, and the log gets what they
   leave. Any that are still waiting then count as not written. Signals are observed until then.
 - `ended` comes once the service's output has been passed on or given up on, so it can be later than

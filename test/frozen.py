@@ -46,6 +46,15 @@ def wait_until_held_up():
     time.sleep(0.5)
 
 
+def stop_all(processes, within):
+    """Returns the exit code for each key, or None for a wrapper that didn't leave in time."""
+    for process in processes.values():
+        process.terminate()
+    deadline = time.monotonic() + within + SLACK
+    wait_until(lambda: time.monotonic() > deadline or all(each.poll() for each in processes.values()))
+    return {key: process.poll() for key, process in processes.items()}
+
+
 def test_a_stop_is_delivered_while_the_terminal_is_frozen():
     for places in (["stdout"], ["stdout", "stderr"]):
         _, stream = foreign(pty.openpty)
@@ -62,10 +71,9 @@ def test_no_frozen_stream_holds_up_a_timeout_a_signal_a_limit_or_the_exit():
     code = """
 for stream in (1, 2): os.write(stream, b"a request was served\\n" * 50_000)
 time.sleep(60)"""
-    wrong = []
-    for places in (["stdout"], ["stderr"], ["stdout", "stderr"]):
-        with contextlib.ExitStack() as running:
-            processes = {}
+    with contextlib.ExitStack() as running:
+        processes = {}
+        for places in (["stdout"], ["stderr"], ["stdout", "stderr"]):
             for name, _, stream in every_stream():
                 log = f"{name} as {' and '.join(places)}"
                 processes[log] = running.enter_context(wrapper(
@@ -76,16 +84,11 @@ time.sleep(60)"""
                     **{"stderr": subprocess.DEVNULL, **dict.fromkeys(places, stream)},
                 ))
 
-            time.sleep(1.5)
-            for process in processes.values():
-                process.terminate()
-            deadline = time.monotonic() + STOP_LIMIT + GRACE + GRACE / 2 + SLACK
-            wait_until(lambda: time.monotonic() > deadline or all(each.poll() for each in processes.values()))
+        time.sleep(1.5)
+        codes = stop_all(processes, within=STOP_LIMIT + GRACE + GRACE / 2)
 
-            said = ["taken as ready", "while ready: delivered", "limit ran out", "couldn't be passed on", "by KILL"]
-            for log, process in processes.items():
-                if process.poll() != 137 or not all(words in read(log) for words in said):
-                    wrong.append(log)
+    said = ["taken as ready", "while ready: delivered", "limit ran out", "couldn't be passed on", "by KILL"]
+    wrong = [log for log in codes if codes[log] != 137 or not all(words in read(log) for words in said)]
     assert not wrong, wrong
 
 
@@ -97,12 +100,8 @@ def test_no_frozen_stream_for_the_log_holds_up_the_exit():
             for name, _, stream in every_stream()
         }
         time.sleep(1)
-        for process in processes.values():
-            process.terminate()
-        deadline = time.monotonic() + STOP_LIMIT + 2 * GRACE + SLACK
-        wait_until(lambda: time.monotonic() > deadline or all(each.poll() for each in processes.values()))
-        wrong = [name for name, process in processes.items() if process.poll() != 125]
-    assert not wrong, wrong
+        codes = stop_all(processes, within=STOP_LIMIT + 2 * GRACE)
+    assert set(codes.values()) == {125}, codes
 
 
 def test_a_pipe_that_freezes_while_another_program_writes_to_it_holds_up_no_stop():
