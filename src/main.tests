@@ -175,6 +175,47 @@ test "a table with a gap starts nothing" {
   })
 }
 
+fn with_line_7(line: Str, scene: fn()) {
+  rules = example.replace(`starting  -> ready    "accepting connections"`, line)
+  scenarios.run(main, autostart: false, files: [("rules", rules.bytes)], scene)
+}
+
+test "anything after a phrase is refused, with how to write a quote" {
+  line = each(
+    `starting -> ready "accepting connections"  # v1 says "listening"`,
+    `starting -> ready "accepting connections" | "listening"`,
+    `starting -> ready "state "up" now"`,
+    `starting -> ready "accepting connections"  # as of v2`,
+  )
+  with_line_7(line, () => {
+    expect run_command(each("check rules", "run --table rules service")) == CommandResult {
+      exit_code: 2,
+      stderr: "sigtrans: rules: line 7: nothing may follow a phrase, not even a comment. "
+        + "For a quote inside a phrase, write two: \"\"\n",
+    }
+
+    expect Exec.calls == []
+  })
+}
+
+test "two quotes in a phrase stand for one, and a backslash or a # is ordinary text" {
+  (line, printed, state) = each(
+    (`starting -> ready "state ""up"" now"`, `state "up" now`, "ready"),
+    (`starting -> ready "state ""up"" now"`, `state up now`, "starting"),
+    (`starting -> ready """msg"":""up"""`, `{"msg":"up"}`, "ready"),
+    (`starting -> ready "worker #1 in C:\"`, `worker #1 in C:\app`, "ready"),
+  )
+  with_line_7(line, () => {
+    expect run_command("check rules").exit_code == 0
+    Exec.register("service", Script { steps: [:stdout("{printed}\n"), :sleep(2s)] })
+    wrapper = start_command("run --table rules service")
+    _ = tasks.sleep(1s)
+    send(wrapper, [:quit])
+    expect wrapper.wait_for_exit(2s) == 0
+    expect account(wrapper.stderr())[0].starts_with("#1 QUIT while {state}:")
+  })
+}
+
 test "a missing service still gets a closing log" {
   with_tables(() => {
     Exec.only_scripts = true
