@@ -35,6 +35,38 @@ test "a phrase keeps whatever is between its outer quotes" {
   expect parsed.phrases[3].text == ` # a | "b" -> c `
 }
 
+// The characters that mean something in a table, or might be thought to.
+table Piece | text: Str {
+  quote     | "\""
+  quotes    | "\"\""
+  letter    | "a"
+  blank     | " "
+  hash      | "#"
+  bar       | "|"
+  backslash | "\\"
+  arrow     | "->"
+}
+
+fn join(pieces: [Piece]) -> Text { pieces.map(piece => piece.text).join("") }
+
+// The one way to write a phrase.
+fn spell(text: Str) -> Text { "\"" + text.replace("\"", "\"\"") + "\"" }
+
+test "any text can be written as a phrase" (first: Piece, others: List<Piece>) {
+  text = join([first] + others)
+  expect parse("{example}ready -> reloading {spell(text)} \t").phrases[3].text == text
+}
+
+test "a line is only accepted if all of it spells the phrase that's read" (inside: List<Piece>) {
+  written = "\"{join(inside)}{each("", "\"")}"
+  parsed = parse("{example}ready -> reloading {written}") catch BadTable { problems } {
+    expect problems is [problem] and problem.starts_with("line 13: ")
+    return
+  }
+
+  expect spell(parsed.phrases[3].text) == written.trim()
+}
+
 test "mistakes in a row" {
   expect problem_with("USR2 | drop | | drop") == "USR2 has no action for ready, stopping"
   expect problem_with("USR2 | drop | drop | drop | drop | drop")
