@@ -125,7 +125,8 @@ Gap is Shown {
       :no_row(signal) => "{signals.name(signal)} needs a row"
       :no_stop => "no signal stops the service when it's ready"
       :no_ready_phrase(state) => "no phrase leads from {state} to ready"
-      :hidden_phrase(phrase) => "\"{phrase.text}\" can't lead from {phrase.from} to {phrase.to}, "
+      :hidden_phrase(phrase) => "\"{phrase.text.replace("\"", "\"\"")}\" "
+        + "can't lead from {phrase.from} to {phrase.to}, "
         + "so put it before the phrase that it contains"
       :timeout_reloads(state) => "timeout {state}: {CellFault.disguised_reload.message}"
       :no_stop_wait => "a stop can be held, so stop-wait is needed"

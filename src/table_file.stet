@@ -73,12 +73,20 @@ fn read_timeout(edit timeouts: List<Timeout>, line: Str) {
   timeouts.push(Timeout { state, length, remedy })
 }
 
-// The phrase runs from the first quote to the last, so it needs no escapes.
+const how_to_quote = `For a quote inside a phrase, write two: ""`
+
 fn read_phrase(edit phrases: List<Phrase>, line: Str) {
-  malformed = BadLine { message: `a phrase is written as: starting -> ready "some text"` }
+  malformed = BadLine {
+    message: `a phrase is written as: starting -> ready "some text". ` + how_to_quote,
+  }
+
   (states, some(quoted)) = line.cut('"') else fail malformed
   (from_name, some(to_name)) = states.cut_text("->") else fail malformed
-  text = quoted.strip_suffix("\"") else fail malformed
+  (text, rest) = cut_phrase(quoted) else fail malformed
+  if not rest.is_blank() {
+    fail BadLine { message: "nothing may follow a phrase, not even a comment. {how_to_quote}" }
+  }
+
   from = parse_state(from_name.trim())
   to = parse_state(to_name.trim())
 
@@ -93,6 +101,18 @@ fn read_phrase(edit phrases: List<Phrase>, line: Str) {
   }
 
   phrases.push(Phrase { from, to, text })
+}
+
+// Takes what follows an opening quote. Returns the phrase and what's after it, or none if it has no
+// end. Two quotes in a row stand for one, and any other quote ends it.
+fn cut_phrase(quoted: Str) -> (Text, Str)? {
+  var text = "", rest = quoted
+  loop {
+    (before, some(after)) = rest.cut('"') else return none
+    text.add(before)
+    rest = after.strip_prefix("\"") else return (text, after)
+    text.push('"')
+  }
 }
 
 fn read_row(edit rows: List<Row>, line: Str) {

@@ -30,8 +30,8 @@ test "tabs and CR LF are only spacing" {
   expect parsed.stop_limit == 10s and parsed.phrases == parse(example).phrases
 }
 
-test "a phrase keeps whatever is between its outer quotes" {
-  parsed = parse(example + `ready->reloading " # a | "b" -> c "`)
+test "a phrase keeps whatever is between its quotes" {
+  parsed = parse(example + `ready->reloading " # a | ""b"" -> c "`)
   expect parsed.phrases[3].text == ` # a | "b" -> c `
 }
 
@@ -85,8 +85,9 @@ test "mistakes in a phrase" {
   expect problem_with(`ready -> gone "x"`) == "'gone' isn't starting, ready, reloading or stopping"
   expect problem_with(`ready -> reloading "shutting down"`)
     == "that phrase already leads out of ready"
-  expect problem_with(each(`ready "x"`, `ready -> stopping "x`, `ready -> stopping "`))
-    .starts_with("a phrase is written as")
+  expect problem_with(
+    each(`ready "x"`, `ready -> stopping "x`, `ready -> stopping "`, `ready -> stopping "x""`)
+  ).starts_with("a phrase is written as")
 }
 
 test "a phrase that an earlier one would always win over is a gap" {
@@ -97,6 +98,8 @@ test "a phrase that an earlier one would always win over is a gap" {
 
   expect problems_in(`starting -> stopping "not ready"` + "\n" + general) == []
   expect problems_in(`starting -> stopping "connections"` + "\n" + example).size == 1
+  expect problem_with(`ready -> starting """shutting down"""`)
+    .starts_with(`"""shutting down""" can't lead`)
 }
 
 test "mistakes in a limit" {
