@@ -9,8 +9,8 @@ import subprocess
 import time
 
 from harness import (
-    GRACE, LOG_PLACES, SLACK, STOP, STOP_LIMIT, expect_kill_at_limit, file, fill, got, pipe, read,
-    read_to_end, run_tests, terminal, wait_until, wrapper,
+    GRACE, LOG_PLACES, SLACK, STOP, STOP_LIMIT, expect_kill_at_limit, file, fill, got, launch, pipe,
+    read, read_to_end, run_tests, terminal, wait_until, wrapper,
 )
 
 LOST = "sigtrans: some states couldn't be reported\n"
@@ -130,6 +130,24 @@ def test_the_states_and_the_output_can_share_a_file_by_its_name():
         reload_and_stop(process)
         assert process.wait(20) == 0
     assert states_in(read("out")) == WHOLE_RUN and read("out").count("service is ready\n") == 2
+
+
+def empty(name):
+    os.truncate(name, 0)
+
+
+def test_a_file_that_is_emptied_or_removed_at_ready_gets_the_later_lines():
+    for wipe in [empty, os.remove] * 5:
+        with launch("time.sleep(0.05); serve()", stderr=subprocess.PIPE, **reporting_to("states")) as process:
+            deadline = time.monotonic() + 20
+            while "ready" not in read("states"):
+                assert time.monotonic() < deadline
+            wipe("states")
+            reload_and_stop(process)
+            assert process.wait(20) == 0 and process.stderr.read() == b"", wipe
+        assert states_in(read("states")) == WHOLE_RUN[2:] and read("states").count("\n") == 4, wipe
+        assert LOST not in read("log")
+        os.remove("states")
 
 
 def test_the_states_can_be_thrown_away():
