@@ -3,7 +3,9 @@
 import contextlib
 import fcntl
 import os
+import random
 import re
+import resource
 import signal
 import subprocess
 import time
@@ -148,6 +150,81 @@ def test_a_file_that_is_emptied_or_removed_at_ready_gets_the_later_lines():
         assert states_in(read("states")) == WHOLE_RUN[2:] and read("states").count("\n") == 4, wipe
         assert LOST not in read("log")
         os.remove("states")
+
+
+def move(name):
+    os.rename(name, "moved")
+
+
+def replace(name):
+    open("new", "w").close()
+    os.rename("new", name)
+
+
+WIPES = [empty, os.remove, move, replace]
+CHANGES = "print('is ready')\nfor _ in range(200): print('rereading... is ready', flush=True); time.sleep(0.001)\n"
+
+
+def wipe_until(is_done, wipe, rng):
+    deadline = time.monotonic() + 20
+    while not is_done():
+        assert time.monotonic() < deadline
+        with contextlib.suppress(FileNotFoundError):
+            wipe("states")
+        if rng.random() < 0.1:
+            time.sleep(rng.random() / 1000)
+
+
+def test_no_wipe_at_any_moment_costs_a_later_line():
+    for seed, wipe in enumerate(WIPES):
+        code = CHANGES + "time.sleep(0.5); pause(); print('shutting down')"
+        with launch(code, stderr=subprocess.PIPE, **reporting_to("states")) as process:
+            wipe_until(lambda: os.path.exists("paused") or process.poll(), wipe, random.Random(seed))
+            open("go", "w").close()
+            assert process.wait(20) == 0 and process.stderr.read() == b"", wipe
+        assert re.fullmatch(r"(sigtrans: \w+ at \S+\n)+", read("states")), wipe
+        assert states_in(read("states"))[-2:] == ["stopping", "ended"] and LOST not in read("log"), wipe
+        for name in ("paused", "go"):
+            os.remove(name)
+
+
+def test_no_wipe_refuses_a_run_or_fails_a_log_in_the_same_file():
+    for seed, wipe in enumerate(WIPES * 10):
+        with launch("sys.exit(3)", stderr=subprocess.PIPE, **reporting_to("states", log="states")) as process:
+            wipe_until(process.poll, wipe, random.Random(seed))
+            assert (process.returncode, process.stderr.read()) == (3, b""), wipe
+
+
+def test_a_script_that_takes_the_lines_under_the_lock_gets_each_once():
+    for seed, wipe in enumerate(WIPES):
+        taken = []
+
+        def take(name):
+            with open(name) as states:
+                fcntl.flock(states, fcntl.LOCK_EX)
+                taken.append(states.read())
+                if taken[-1]:
+                    wipe(name)
+            time.sleep(0.001)
+
+        with launch(CHANGES + "sys.exit(3)", **reporting_to("states")) as process:
+            wipe_until(process.poll, take, random.Random(seed))
+        seen = states_in("".join(taken) + read("states"))
+        assert seen == ["starting", "ready"] + ["reloading", "ready"] * 200 + ["ended"], wipe
+        open("states", "w").close()
+
+
+def test_lines_begin_on_a_new_line_and_one_that_does_not_fit_leaves_nothing():
+    earlier = "x" * 2000
+    with open("states", "w") as states:
+        states.write(earlier)
+    limit = lambda: resource.setrlimit(resource.RLIMIT_FSIZE, (2040, 2040))
+    with wrapper("pause(); serve()", preexec_fn=limit, stderr=subprocess.PIPE, **reporting_to("states")) as process:
+        wait_until(lambda: "starting" in read("states"))
+        open("go", "w").close()
+        reload_and_stop(process)
+        assert process.wait(20) == 0 and process.stderr.read() == b""
+    assert read("states") == f"{earlier}\nsigtrans: starting at 0.000s\n" and LOST in read("log")
 
 
 def test_the_states_can_be_thrown_away():
