@@ -22,7 +22,7 @@ None.
    signals that have already arrived, and for a reader that has left 16 MiB unread.
 9. No timeout delays a stop, or lets a reload through after a stop request.
 10. The `--states` file shows only states that the wrapper entered, each entry once and in order.
-11. No line is missing from the `--states` file unless the closing log says so.
+11. No line of the log or of the states is lost unless I'm told so, or wiped it myself.
 
 ## Other rules
 - Phrases are case-sensitive, and a line may be of any length. Only a line that finds the service ready
@@ -82,4 +82,6 @@ None.
   the service's exit. A held stop that's sent at `stop-wait` isn't "after a timeout".
 - A `--states` line that's lost may leave its first part on a terminal, a socket or a failing disk. One
   that's lost on standard output doesn't make the exit code 101.
+- Emptying or removing the `--log` file isn't a failure either. A line that's being written at that
+  moment may be wiped with the rest, unless the wipe is done under the file's lock (flock).
 - A `--states` pipe stays open until the log has been written, so one reader can take both.

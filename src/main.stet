@@ -10,6 +10,7 @@ import system
 import tasks
 import unix { ProcessControl }
 import ./inbox { Inbox }
+import ./line_file
 import ./outlet { Outlet, Outlets }
 import ./process
 import ./signal_table { SignalTable }
@@ -86,7 +87,7 @@ fn check_log(file: cli.File, rules: cli.File, name: Literal) {
   // Waiting here would hold up a stop. So a pipe isn't opened, since it may have no reader yet, and
   // a file that's locked passes.
   if io.stat(file.path())?.kind is some(:pipe) { return }
-  io.append_lines(file.path(), "", wait: 0s) catch io.Error { reason: :busy, .. } {}
+  _ = line_file.try_add(file.path(), "")
 }
 
 // Returns whether all of the log was written where it was meant to go. `patience` only limits
@@ -102,10 +103,14 @@ fn write_log(text: Str, file: cli.File?, outlets: Outlets, patience: Duration) -
   true
 }
 
-// io.append_lines would wait for a stream's reader without a limit, so it's only given files.
+// line_file would wait for a stream's reader without a limit, so it's only given files.
 fn add_to(path: Path, text: Str, outlets: Outlets, patience: Duration) {
   if io.stat(path)?.kind is none | some(:file) {
-    io.append_lines(path, text, wait: patience)
+    deadline = Clock.monotonic() + patience
+    while not line_file.try_add(path, text) {
+      if Clock.monotonic() >= deadline { fail io.error(path, :busy) }
+      _ = tasks.sleep(line_file.retry_time)
+    }
   } else if outlets.named(path) is some(own) {
     if not write_within(patience, own, text) { fail error.other("the log's stream didn't take it") }
   } else {

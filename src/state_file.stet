@@ -5,6 +5,7 @@ import exec
 import io
 import net
 import tasks
+import ./line_file
 import ./outlet { Outlet, Outlets }
 import ./state_log { Event, StateLog }
 
@@ -13,8 +14,6 @@ const batch_lines = 1 << 16
 
 // A pipe takes a write of this size whole or not at all, so giving up on one tears no line.
 const atomic_bytes = 4096
-
-const retry_time = 10ms
 
 // A pipe or a terminal is only opened once, since closing it would end its reader.
 type Writer { path: Path, outlets: Outlets, stream: net.Conn? = none }
@@ -68,7 +67,7 @@ fn Writer.write_events(edit self, events: [Event]) {
 // The deadline only limits waiting for other programs, so that a slow disk loses no line.
 fn Writer.write(edit self, lines: Str) {
   while not @try_write(lines) {
-    if state_log.is_past_deadline() or tasks.sleep(retry_time) is not :woke {
+    if state_log.is_past_deadline() or tasks.sleep(line_file.retry_time) is not :woke {
       fail error.other("the file didn't take the lines in time")
     }
   }
@@ -95,12 +94,8 @@ fn Writer.try_write(edit self, lines: Str) -> Bool {
     }
   }
 
-  if @stream is some(stream) {
-    send(:stream(stream.id()), lines)
-  } else {
-    io.append_lines(@path, lines, wait: 0s) catch io.Error { reason: :busy, .. } { return false }
-  }
-
+  stream = @stream else return line_file.try_add(@path, lines)
+  send(:stream(stream.id()), lines)
   true
 }
 

@@ -78,6 +78,13 @@ def test_a_locked_log_file_neither_exposes_the_wrapper_to_signals_nor_delays_a_s
             assert process.wait(20) == 0 and "2 received: 2 delivered" in read("log")
 
 
+def test_a_log_on_standard_error_does_not_wait_for_a_lock():
+    with open("log", "w") as log, open("log") as other:
+        fcntl.flock(other, fcntl.LOCK_EX)
+        with wrapper("", **logging_to(log, "stderr")) as process:
+            assert process.wait(20) == 0 and read("log").count("closing log") == 1
+
+
 def test_a_named_pipe_for_the_log_needs_no_reader_until_the_end():
     os.mkfifo("fifo")
     reader, stream = os.open("fifo", os.O_RDONLY | os.O_NONBLOCK), os.open("fifo", os.O_WRONLY)
