@@ -7,7 +7,7 @@ import re
 import signal
 import time
 
-from harness import STOP_LIMIT, is_running, read, run_tests, wait_until, wrapper
+from harness import GRACE, SLACK, STOP, STOP_LIMIT, got, is_running, read, run_tests, wait_until, wrapper
 
 LEFTOVERS = "processes that the service left behind were killed"
 
@@ -59,6 +59,81 @@ def test_the_stop_limit_does_not_run_out_after_the_exit():
         process.terminate()
         time.sleep(STOP_LIMIT + 0.3)
     assert process.returncode == 0 and "limit ran out" not in read("log") and LEFTOVERS in read("log")
+
+
+PATHS = {
+    "starting": [],
+    "ready": ["is ready"],
+    "reloading": ["is ready", "rereading"],
+    "stopping": ["is ready", "shutting down"],
+}
+
+
+@contextlib.contextmanager
+def expect_nothing_more(name, state, **options):
+    """Whatever the block does, the run is accounted for as one that exited with 3 in that state."""
+    os.mkdir(name)
+    os.chdir(name)
+    with with_slow_worker(f"pause(); print(*{PATHS[state]}, sep='\\n'); sys.exit(3)", **options) as process:
+        yield process
+    entered = {"starting": [], "ready": ["ready"]}.get(state, ["ready", state])
+    is_true = not re.search("delivered as|timed out|limit ran out", read("log")) and LEFTOVERS in read("log")
+    assert is_true and process.returncode == 3 and states() == ["starting", *entered, "ended"], name
+    os.chdir("..")
+
+
+def test_no_signal_reaches_a_service_that_exited_in_any_state():
+    for state in PATHS:
+        with expect_nothing_more(state, state) as process:
+            let_it_exit()
+            for kind in (signal.SIGHUP, signal.SIGRTMIN + 5, signal.SIGTERM, signal.SIGINT):
+                process.send_signal(kind)
+                time.sleep(0.05)
+            time.sleep(STOP_LIMIT)
+
+
+def test_no_timeout_fires_for_a_service_that_exited_in_any_state():
+    for state, remedy in [("starting", "ready"), ("reloading", "ready"), ("reloading", "stop KILL"), ("stopping", "stop KILL")]:
+        length = SLACK if state == "starting" else 1
+        with expect_nothing_more(f"{state} {remedy}", state, timeouts=f"timeout {state} {length}s {remedy}"):
+            let_it_exit()
+            time.sleep(length + 0.2)
+
+
+def test_last_lines_are_heard_but_release_nothing_that_was_held():
+    for kind in (signal.SIGHUP, signal.SIGTERM):
+        with expect_nothing_more(kind.name, "ready") as process:
+            process.send_signal(kind)
+            time.sleep(0.1)
+            process.send_signal(signal.SIGSTOP)  # so that the line and the exit are both there when it looks
+            let_it_exit()
+            process.send_signal(signal.SIGCONT)
+            time.sleep(0.2)
+
+
+def test_a_held_stop_is_not_sent_after_the_exit():
+    with expect_nothing_more("held", "starting") as process:
+        process.terminate()
+        let_it_exit()
+        time.sleep(STOP_LIMIT + 0.2)
+
+
+def test_a_worker_that_outlasts_the_wrapper_is_not_blamed_on_the_service():
+    with with_slow_worker("serve()") as process:
+        process.terminate()
+        wait_until(lambda: read("log"))
+    assert "limit ran out" not in read("log") and "KILL" not in read("log")
+    assert "the service ended, but" in read("log") and process.returncode == 137
+
+
+def test_a_service_whose_first_thread_has_exited_is_still_running():
+    code = """
+import ctypes, threading
+threading.Thread(target=lambda: (time.sleep(0.2), serve(obeys=False))).start(); ctypes.CDLL(None).pthread_exit(0)"""
+    with wrapper(code) as process:
+        wait_until(lambda: "is ready" in read("out"))
+        process.terminate()
+        assert process.wait(STOP_LIMIT + GRACE + SLACK) == 137 and got() == [STOP]
 
 
 run_tests(globals())
