@@ -23,6 +23,8 @@ None.
 9. No timeout delays a stop, or lets a reload through after a stop request.
 10. The `--states` file shows only states that the wrapper entered, each entry once and in order.
 11. No line of the log or of the states is lost unless I'm told so, or wiped it myself.
+12. The log and the exit code never report a delivery or a timeout for a service that had already ended,
+    however long its workers take to die.
 
 ## Other rules
 - Phrases are case-sensitive, and a line may be of any length. Only a line that finds the service ready
@@ -43,6 +45,8 @@ None.
   logged as dropped.
 - When the service ends, the processes that it left behind are killed. If the wrapper is killed, so
   are they and the service, and there's no log.
+- If those are still dying 2 s after the stop limit, the service's exit code can't be learned. The log
+  says so, and the wrapper exits with 137.
 - Quick repeats of a signal, even a real-time one, may be observed as one. Signals that arrive together
   may be logged in either order. Those that arrive while the log is written aren't observed.
 - Some signals are never observed and can't have a row. CHLD, PIPE, URG and XFSZ are ignored. STOP, TTIN

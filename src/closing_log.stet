@@ -8,6 +8,7 @@ pub type Ending =
   | signaled(number: Int)
   | not_started(reason: Text, is_missing: Bool)
   | unconfirmed  // It was killed, but hadn't gone when the wrapper had to leave.
+  | unreported   // It ended, but its status comes with its workers' end, which was too late.
 
 // Returns the code that a shell would have reported for the service.
 pub fn Ending.exit_code(self) -> u8 {
@@ -15,7 +16,7 @@ pub fn Ending.exit_code(self) -> u8 {
     :exited(code) => u8(code)
     :signaled(number) => u8(128 + number)
     :not_started(_, is_missing) => if is_missing { 127 } else { 126 }
-    :unconfirmed => Signal.kill.exit_code()
+    :unconfirmed | :unreported => Signal.kill.exit_code()
   }
 }
 
@@ -176,6 +177,7 @@ fn describe_ending(ending: Ending) -> Text {
     }
     :not_started(reason, _) => "couldn't be started: {reason}"
     :unconfirmed => "was sent KILL, but wasn't seen to end"
+    :unreported => "ended, but its exit code isn't known, since its workers hadn't gone"
   }
 }
 

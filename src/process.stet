@@ -2,7 +2,7 @@
 import exec
 import net
 import system
-import unix { ProcessControl, Terminal }
+import unix { Machine, ProcessControl, Terminal }
 import ./closing_log { Ending }
 import ./signals { Signal }
 import ./translator { Service }
@@ -42,10 +42,23 @@ pub fn start(program: Setting, arguments: [Text], joins_streams: Bool = false) -
   Process { child, output, error }
 }
 
-// Waits until the service has ended or the task is canceled, and leaves the status for `exit`.
+// Waits until the service and its workers have gone or the task is canceled, and leaves the status
+// for `exit`.
 pub fn Process.wait(self) { _ = Exec.wait_without_reaping(@child) }
 
-// Returns none if the service is still running. Don't call it again once it has returned an Exit.
+// Whether the service's own process has ended. Its workers may take a while longer to die, and
+// until they have, `exit` has nothing to say and the system still takes signals for it.
+pub fn Process.has_exited(self) -> Bool {
+  pid = Exec.pid(@child)
+  if pid <= 0 or Machine.process(pid) is not :failed(:missing) { return false }
+
+  // A process that /proc hides is missing too. This tells them apart, and since it asks about one
+  // that started at time 0, it never waits.
+  ProcessControl.wait_for_exit(pid, start_time: 0) is :exited
+}
+
+// Returns none until the service and its workers have gone. Don't call it again once it has
+// returned an Exit.
 pub fn Process.exit(self) -> Exit? {
   if not Exec.has_ended(@child) { return none }
 

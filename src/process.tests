@@ -1,5 +1,5 @@
 import exec { FakeChildren, FakeExec, FakeStreams, Script, Scripts }
-import unix { Children, FakeProcess }
+import unix { Children, FakeMachine, FakeProcess }
 
 with Exec, Scripts = FakeExec.new(),
   Children = FakeChildren.new(),
@@ -33,4 +33,19 @@ test "a kill ends a service that ignores signals" {
   with Service = process.target() { Service.kill() }
   process.wait()
   expect process.exit()?.ending == :signaled(9)
+}
+
+test "a service that's missing from /proc has exited, unless it's only hidden"
+    with unix.Process = FakeProcess.new(), Machine = FakeMachine.new() {
+  Exec.register("service", Script { steps: [:sleep(1m)] })
+  process = start("service", [])
+  expect not process.has_exited()
+
+  Machine.process.answer_next(:failed(:missing))
+  ProcessControl.wait_for_exit.answer_next(:failed(:denied))
+  expect not process.has_exited()
+
+  Machine.process.answer_next(:failed(:missing))
+  ProcessControl.wait_for_exit.answer_next(:exited)
+  expect process.has_exited()
 }

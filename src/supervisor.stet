@@ -55,11 +55,9 @@ pub fn run(
       () => backlog.pass_on(:error, outlets.error),
     )
 
-    supervisor.close(
-      edit signals,
-      supervisor.exit else Exit { ending: :unconfirmed },
-      lost_output: relay.has_lost_output(),
-    )
+    exit = supervisor.exit
+      else Exit { ending: if supervisor.translator.has_ended { :unreported } else { :unconfirmed } }
+    supervisor.close(edit signals, exit, lost_output: relay.has_lost_output())
   }
 }
 
@@ -134,7 +132,9 @@ fn Supervisor.watch(edit self, service: Process, edit relay: Relay, edit signals
       and time >= at + @translator.rules.stop_limit)
 
   // Signals are only dropped for want of a service once it has really ended.
-  claim before Translator.end { last Process.exit returned exit and exit is not none }
+  claim before Translator.end {
+    (last Process.exit returned exit and exit is not none) or last Process.has_exited returned true
+  }
 
   // The ledger gains as many signals as were taken.
   claim @translator.ledger.size() == (old @translator).ledger.size() + count_taken()
@@ -165,12 +165,29 @@ fn Supervisor.watch(edit self, service: Process, edit relay: Relay, edit signals
 
     // Otherwise the output may not have been read, so one that has just come waits for a round.
     if must_decide {
-      @receive_all(signals.take_all())
+      arrived = signals.take_all()
+      @look_for_end(service)
+      @receive_all(arrived)
       @translator.time_out(known_until, @now(), is_behind: relay.is_behind())
     }
 
-    @translator.advance(@now(), is_behind: relay.is_behind(), unfinished: relay.unfinished())
+    // The time is read first, so that a service is only killed if it was still running by then.
+    now = @now()
+    if @is_holding() or (@translator.kill_time() is some(limit) and now >= limit) {
+      @look_for_end(service)
+    }
+
+    @translator.advance(now, is_behind: relay.is_behind(), unfinished: relay.unfinished())
   }
+}
+
+// Asking takes several system calls, so it's only done just before the service might be acted on.
+fn Supervisor.look_for_end(edit self, service: Process) {
+  claim (old @translator).has_ended or Process.has_exited called
+  claim @translator.has_ended == ((old @translator).has_ended or Process.has_exited returned true)
+  claim @translator.ledger.size() == (old @translator).ledger.size()
+
+  if not @translator.has_ended and service.has_exited() { @translator.end() }
 }
 
 spec fn count_lines() -> Int { Relay.listen.calls.sum(call => call.result?.size else 0) }
