@@ -2,8 +2,9 @@ stet 55 sha384:26ddffcae810c9e652173bd82c143449b901fbec22662ef3d37be99e9c436ea6b
 
 // All that this program may access. If its code needs more, stet check says what to add.
 limits src/main.stet
-  may read args
+  may read args, /proc/self/fdinfo
   may edit $--log, $--states, /dev/stdout, /dev/stderr
   // The operator gives the service's whole command line.
   may run anything
   only src/process may use exec.any_program
+  only src/descriptors may use system.any_setting, exec.any_input

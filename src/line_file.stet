@@ -44,7 +44,9 @@ fn is_stream(path: Path) -> Bool {
     or (io.stat_no_follow(path)?.kind is some(:link) and io.is_same_file(path, "/dev/stderr"))
 }
 
-fn open(path: Path) -> io.File {
+// Opens it to append. If it's the wrapper's standard output or error, that's switched to append
+// too.
+pub fn open(path: Path) -> io.File {
   match FileControl.open_append(:path(path), 0o666) {
     :ok(handle) => io.File.of(handle, path.display())
     :failed(reason) => fail io.error(path, reason)

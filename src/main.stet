@@ -9,6 +9,7 @@ import io
 import system
 import tasks
 import unix { ProcessControl }
+import ./descriptors
 import ./inbox { Inbox }
 import ./line_file
 import ./outlet { Outlet, Outlets }
@@ -21,8 +22,9 @@ import ./table_file { BadTable }
 import ./translator
 
 // Nothing is started unless a table has passed the check.
+claim before descriptors.switch_to_append { signal_table.Draft.checked returned _ }
 claim before process.start { signal_table.Draft.checked returned _ }
-claim never uses exec.start except [process.start]
+claim never uses exec.start except [process.start, descriptors.switch_to_append]
 
 // The service is only ever signaled or killed by the translator, whose claims say when.
 claim never uses ProcessControl.signal except [process.Target.signal]
@@ -88,6 +90,7 @@ fn check_log(file: cli.File, rules: cli.File, name: Literal) {
   // a file that's locked passes.
   if io.stat(file.path())?.kind is some(:pipe) { return }
   _ = line_file.try_add(file.path(), "")
+  if io.stat(file.path())?.kind is some(:file) { descriptors.switch_to_append(file.path()) }
 }
 
 // Returns whether all of the log was written where it was meant to go. `patience` only limits
@@ -164,6 +167,8 @@ fn serve(
 }
 
 fn main() -> u8 {
+  if descriptors.is_second_copy() { return descriptors.switch_output() }
+
   command = cli.read<Sigtrans>("sigtrans") catch e { return cli.report(e) }
   match command {
     :check(file) => check(file)
