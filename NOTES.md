@@ -10,21 +10,19 @@ None.
 2. A held reload is delivered once when the service is known to be ready, however many were merged
    into it, and wherever its output was cut into pieces. It waits while an unfinished line has a phrase
    that would end it.
-3. Once I ask for a stop, no reload is delivered, not even one that was already held.
-4. A stop never waits beyond its limit, whatever the service does and whoever owns or reads its output
-   or its errors. No unfinished line delays a stop.
-5. Every signal that was observed is in the closing log once, as delivered, merged or dropped, and
+3. Once I ask for a stop, no reload is delivered, not even one that was already held, and the stop never
+   waits beyond its limit. That's so whatever the service does, whoever owns or reads its output or its
+   errors, and whatever an unfinished line or a timeout says.
+4. Every signal that was observed is in the closing log once, as delivered, merged or dropped, and
    "delivered" means that it was really sent.
-6. A table with a gap never starts my service.
-7. A timeout never fires early, or once my service has ended or printed a whole line that takes it out
-   of that state.
-8. A timeout that's due fires once, and is in the closing log once. It only waits for the lines and
+5. A table with a gap never starts my service.
+6. A timeout never fires early, or once my service has printed a whole line that takes it out of that
+   state. One that's due fires once, and is in the closing log once. It only waits for the lines and
    signals that have already arrived, and for a reader that has left 16 MiB unread.
-9. No timeout delays a stop, or lets a reload through after a stop request.
-10. The `--states` file shows only states that the wrapper entered, each entry once and in order.
-11. No line of the log or of the states is lost unless I'm told so, or wiped it myself.
-12. The log and the exit code never report a delivery or a timeout for a service that had already ended,
-    however long its workers take to die.
+7. Once my service has ended, no timeout fires, and neither the log nor the exit code reports a later
+   delivery or timeout, however long its workers take to die.
+8. The `--states` file shows only states that the wrapper entered, each entry once and in order.
+9. No line of the log or of the states is lost unless I'm told so, or wiped it myself.
 
 ## Other rules
 - Phrases are case-sensitive, and a line may be of any length. Only a line that finds the service ready
@@ -44,7 +42,8 @@ None.
 - Signals go to the service's own process, and not to its group. One that the system won't send is
   logged as dropped.
 - When the service ends, the processes that it left behind are killed. If the wrapper is killed, so
-  are they and the service, and there's no log.
+  are they and the service, and there's no log. But if the wrapper's helper process is killed with it,
+  the workers run on.
 - If those are still dying 2 s after the stop limit, the service's exit code can't be learned. The log
   says so, and the wrapper exits with 137.
 - Quick repeats of a signal, even a real-time one, may be observed as one. Signals that arrive together
@@ -57,8 +56,9 @@ None.
   Ctrl-C ends the wait for a table that comes through a pipe.
 - The log is only written when the run closes. Until then it takes about 32 bytes of memory a signal,
   and about 240 while it's written.
-- A `--log` or `--states` that can't be written is refused before the service starts. A file that's
-  locked, or a pipe that has no reader yet, is accepted without a wait.
+- A `--log` or `--states` that can't be written is refused before the service starts, unless it's a
+  pipe. A pipe isn't tried then, so one that may not be written, or has no reader yet, is accepted. So
+  is a file that's locked, without a wait.
 - The service gets the wrapper's environment, except for variables whose names begin with STET_.
 - The service gets the wrapper's input, unless that's a terminal. Its output and errors pass through
   unchanged. If the wrapper's own two lead to one place, as on a terminal or after `2>&1`, the service
