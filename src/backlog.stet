@@ -1,9 +1,7 @@
 // The output that has been read from the service, and that the wrapper's reader hasn't taken yet.
 // The event loop adds to it, and a task for each stream writes it out.
 import tasks
-import ./outlet { Outlet }
-
-pub type Stream = output | error
+import ./outlet { Outlet, Stream }
 
 // Small reads are joined up to this size, so that a backlog's memory follows its bytes.
 const piece_bytes = 64 << 10

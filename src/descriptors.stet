@@ -11,6 +11,7 @@ import net
 import system
 import unix { FileInfo }
 import ./line_file
+import ./outlet { Stream }
 
 const second_copy: Command = "/proc/self/exe --switch-output-to-append"
 
@@ -18,7 +19,7 @@ pub fn is_second_copy() -> Bool { Env.args() is [only] and only == "--switch-out
 
 // All that the second copy does.
 pub fn switch_output() -> u8 {
-  _ = line_file.open("/dev/stdout") catch _ { return 1 }
+  _ = line_file.open(Stream.output.path()) catch _ { return 1 }
   0
 }
 

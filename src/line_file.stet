@@ -3,6 +3,7 @@
 import io
 import system { Disk }
 import unix { FileControl }
+import ./outlet { Stream }
 
 // How long to leave a file that's locked before trying it again.
 pub const retry_time = 10ms
@@ -41,7 +42,7 @@ fn add(path: Path, lines: Str) {
 fn is_stream(path: Path) -> Bool {
   stat = io.stat(path) else return false
   stat.kind is not :file
-    or (io.stat_no_follow(path)?.kind is some(:link) and io.is_same_file(path, "/dev/stderr"))
+    or (io.stat_no_follow(path)?.kind is some(:link) and io.is_same_file(path, Stream.error.path()))
 }
 
 // Opens it to append. If it's the wrapper's standard output or error, that's switched to append

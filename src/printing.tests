@@ -4,8 +4,8 @@ import random
 import sim
 import tasks
 import server/scenarios { start_command }
-import ./backlog { Stream }
 import ./main
+import ./outlet { Stream }
 import ./signal_table { Phrase, State }
 import ./signals { Signal }
 

@@ -2,7 +2,8 @@
 // The event loop reads them itself, so that it has heard what the service wrote before it acts.
 import net
 import tasks
-import ./backlog { Backlog, Stream }
+import ./backlog { Backlog }
+import ./outlet { Stream }
 import ./phrases { Line, Scanner }
 
 // With this backlog a stream is left unread, so that a slow reader holds up the service, as it

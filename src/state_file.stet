@@ -95,7 +95,7 @@ fn Writer.try_write(edit self, lines: Str) -> Bool {
   }
 
   stream = @stream else return line_file.try_add(@path, lines)
-  send(:stream(stream.id()), lines)
+  send(:connection(stream.id()), lines)
   true
 }
 
