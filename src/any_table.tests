@@ -5,7 +5,7 @@ import ./ledger { DropReason, Effect, Firing, Outcome }
 import ./phrases { Scanner }
 import ./signal_table { Action, Delivery, Draft, Phrase, Remedy, Row, State, Timeout }
 import ./signals { Signal }
-import ./state_log { Change, Changes, Event, StateLog }
+import ./state_queue { Change, PendingUpdates, Update, StateQueue }
 import ./translator { Service, Translator }
 
 const stop_wait = 2s
@@ -292,8 +292,8 @@ fn play(seed: Int) -> Translator {
   var model = Model { rows, timeouts }
   var recorder = Recorder {}, scanner = Scanner.new(changes.map(wording))
 
-  with Service = edit recorder, StateLog = Changes.new() {
-    var reported = List<Event>()
+  with Service = edit recorder, StateQueue = PendingUpdates.new() {
+    var reported = List<Update>()
     for _ in 0..60 {
       match rng.below(100) {
         0..=34 => {
@@ -344,8 +344,8 @@ fn play(seed: Int) -> Translator {
       }
 
       expect wrapper.state == model.state and Service.got == model.sent
-      reported.append(StateLog.take_all() else [])
-      expect reported == model.changes.map(change => Event.entered(change))
+      reported.append(StateQueue.take_all() else [])
+      expect reported == model.changes.map(change => Update.entered(change))
       expect wrapper.firings == model.firings
       expect Service.kills == if model.is_killed { 1 } else { 0 }
     }

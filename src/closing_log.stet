@@ -1,6 +1,7 @@
 // Words the log that accounts for a run.
 import ./ledger { Entry, Firing, Outcome }
 import ./signals { Signal }
+import ./elapsed
 
 // How the service's process ended.
 pub type Ending =
@@ -45,58 +46,59 @@ pub fn Report.exit_code(self) -> u8 {
   if gave_up { timed_out_code } else { @ending.exit_code() }
 }
 
-type Event = signal(Entry) | timeout(Firing)
+// What gets a line of its own.
+type Item = signal(Entry) | timeout(Firing)
 
 // Merges the signals and the timeouts, which are each in order of time. A signal wins a tie.
-fn Report.events(self) -> List<Event> {
+fn Report.items(self) -> List<Item> {
   // Each of them is there once, and keeps its order.
   claim entries_in(result) == @entries and firings_in(result) == @firings
 
-  var events = List<Event>(), next: Size = 0
+  var items = List<Item>(), next: Size = 0
   for at, entry in @entries {
     invariant next <= @firings.size
-    invariant entries_in(events) == @entries[..at] and firings_in(events) == @firings[..next]
+    invariant entries_in(items) == @entries[..at] and firings_in(items) == @firings[..next]
 
     while @firings.get(next) is some(firing) and firing.at < entry.arrival.at {
-      invariant entries_in(events) == @entries[..at] and firings_in(events) == @firings[..next]
+      invariant entries_in(items) == @entries[..at] and firings_in(items) == @firings[..next]
 
-      events.push(:timeout(firing))
+      items.push(:timeout(firing))
       next += 1
     }
 
-    events.push(:signal(entry))
+    items.push(:signal(entry))
   }
 
   for at in next..@firings.size {
-    invariant entries_in(events) == @entries and firings_in(events) == @firings[..at]
+    invariant entries_in(items) == @entries and firings_in(items) == @firings[..at]
 
-    events.push(:timeout(@firings[at]))
+    items.push(:timeout(@firings[at]))
   }
 
-  events
+  items
 }
 
-spec fn entries_in(events: [Event]) -> [Entry] {
-  events.filter_map(event => if event is :signal(entry) { some(entry) } else { none })
+spec fn entries_in(items: [Item]) -> [Entry] {
+  items.filter_map(item => if item is :signal(entry) { some(entry) } else { none })
 }
 
-spec fn firings_in(events: [Event]) -> [Firing] {
-  events.filter_map(event => if event is :timeout(firing) { some(firing) } else { none })
+spec fn firings_in(items: [Item]) -> [Firing] {
+  items.filter_map(item => if item is :timeout(firing) { some(firing) } else { none })
 }
 
 // Each line begins with the wrapper's name, since it may share a stream with the service's lines.
 pub fn Report.text(self) -> Text {
-  // After its heading, the log has a line for each event, in order.
+  // After its heading, the log has a line for each item, in order.
   claim result.bytes.starts_with(
-    heading(@began).bytes + @events().flat_map(event => event.line().bytes)
+    heading(@began).bytes + @items().flat_map(item => item.line().bytes)
   )
 
-  events = @events()
+  items = @items()
   var text = heading(@began)
-  for at, event in events {
-    invariant text.bytes == heading(@began).bytes + events[..at].flat_map(done => done.line().bytes)
+  for at, item in items {
+    invariant text.bytes == heading(@began).bytes + items[..at].flat_map(done => done.line().bytes)
 
-    text.add(event.line())
+    text.add(item.line())
   }
 
   text.add("sigtrans: {describe_totals(@entries)}\n")
@@ -116,7 +118,7 @@ pub fn Report.text(self) -> Text {
 
 fn heading(began: Moment) -> Text { "sigtrans: closing log of the run that began at {began}\n" }
 
-fn Event.line(self) -> Text {
+fn Item.line(self) -> Text {
   claim if self is :signal(entry) { result == line_for(entry) }
   claim if self is :timeout(firing) { result.starts_with("sigtrans: {firing.state} timed out at ") }
 
@@ -133,7 +135,7 @@ fn line_for_timeout(firing: Firing) -> Text {
     :not_sent(signal) => "couldn't send {signals.name(signal)}"
   }
 
-  "sigtrans: {firing.state} timed out at {seconds(firing.at)}: {effect}\n"
+  "sigtrans: {firing.state} timed out at {elapsed.seconds(firing.at)}: {effect}\n"
 }
 
 fn line_for(entry: Entry) -> Text {
@@ -141,7 +143,7 @@ fn line_for(entry: Entry) -> Text {
   claim result.ends_with(": {describe_outcome(entry.outcome)}\n")
 
   arrival = entry.arrival
-  "sigtrans: #{entry.number} {signals.name(arrival.signal)} at {seconds(arrival.at)} "
+  "sigtrans: #{entry.number} {signals.name(arrival.signal)} at {elapsed.seconds(arrival.at)} "
     + "while {arrival.state}: {describe_outcome(entry.outcome)}\n"
 }
 
@@ -153,7 +155,7 @@ fn describe_outcome(outcome: Outcome) -> Text {
   }
 
   match outcome {
-    :delivered(signal, at) => "delivered as {signals.name(signal)} at {seconds(at)}"
+    :delivered(signal, at) => "delivered as {signals.name(signal)} at {elapsed.seconds(at)}"
     :merged(:held(number)) => "merged into #{number}"
     :merged(:reload_under_way) => "merged into the reload under way"
     :merged(:stop_under_way) => "merged into the stop under way"
@@ -180,5 +182,3 @@ fn describe_ending(ending: Ending) -> Text {
     :unreported => "ended, but its exit code isn't known, since its workers hadn't gone"
   }
 }
-
-pub fn seconds(time: Duration) -> Text { "{time.float_seconds().to_fixed(3)}s" }

@@ -16,7 +16,7 @@ import ./outlet { Outlet, Outlets }
 import ./process
 import ./signal_table { SignalTable }
 import ./state_file
-import ./state_log { Changes, StateLog }
+import ./state_queue { PendingUpdates, StateQueue }
 import ./supervisor { Finished }
 import ./table_file { BadTable }
 import ./translator
@@ -33,10 +33,10 @@ claim never uses translator.Service.signal except [translator.Translator.deliver
 claim never uses translator.Service.kill except [translator.Translator.advance]
 
 // A state is only reported as the translator enters it, and the end as the run closes.
-claim never uses StateLog.add except [translator.Translator.enter]
-claim never uses StateLog.end except [supervisor.Supervisor.close]
-claim never uses StateLog.take_all except [state_file.Writer.write_all]
-claim never uses StateLog.finish except [state_file.write]
+claim never uses StateQueue.add except [translator.Translator.enter]
+claim never uses StateQueue.end except [supervisor.Supervisor.close]
+claim never uses StateQueue.take_all except [state_file.Writer.write_all]
+claim never uses StateQueue.finish except [state_file.write]
 
 // Translates, holds, merges or drops a service's signals according to its state.
 type Sigtrans =
@@ -150,8 +150,8 @@ fn serve(
   if options.states is some(file) { check_log(file, options.rules, "the states' file") }
 
   outlets = outlet.open()
-  changes = if options.states is none { Changes.unwanted() } else { Changes.new() }
-  (Finished { report, time_for_log }, _open_until_logged) = with StateLog = take changes {
+  queue = if options.states is none { PendingUpdates.unwanted() } else { PendingUpdates.new() }
+  (Finished { report, time_for_log }, _open_until_logged) = with StateQueue = take queue {
     tasks.all(
       () => supervisor.run(rules, program, arguments, outlets, edit signals),
       () => if options.states is some(file) {

@@ -17,13 +17,18 @@ const max_backlog = 16 << 20
 const max_pipe_bytes = 1 << 20
 const chunk_bytes = 64 << 10
 
-type Progress =
+type ReadProgress =
   | caught_up  // All that was in the pipe at the last look has been read.
   | behind     // It was left unread, because of its backlog.
   | ended      // The service has closed it, but there may still be a backlog.
   | finished
 
-type Source { stream: Stream, pipe: net.ConnId, scanner: Scanner, progress: Progress = :caught_up }
+type Source {
+  stream: Stream,
+  pipe: net.ConnId,
+  scanner: Scanner,
+  progress: ReadProgress = :caught_up,
+}
 
 pub type Relay { sources: List<Source>, has_failed: Bool = false }
 

@@ -1,5 +1,5 @@
-// Writes the StateLog to the file that `--states` names. It has a task of its own, so that nothing
-// else waits for that file.
+// Writes the StateQueue to the file that `--states` names. It has a task of its own, so that
+// nothing else waits for that file.
 import error
 import exec
 import io
@@ -7,7 +7,7 @@ import net
 import tasks
 import ./line_file
 import ./outlet { Outlet, Outlets }
-import ./state_log { Event, StateLog }
+import ./state_queue { Update, StateQueue }
 
 // Wording more lines than this without a pause would hold up the event loop.
 const batch_lines = 1 << 16
@@ -18,48 +18,48 @@ const atomic_bytes = 4096
 // A pipe or a terminal is only opened once, since closing it would end its reader.
 type Writer { path: Path, outlets: Outlets, stream: net.Conn? = none }
 
-// Writes until the run has closed or a line is lost, and then tells the StateLog which it was.
+// Writes until the run has closed or a line is lost, and then tells the StateQueue which it was.
 // Returns any stream that it opened, to be kept open in case the closing log goes there too.
 pub fn write(path: Path, outlets: Outlets) -> net.Conn? {
-  claim before StateLog.finish(is_complete) { is_complete == (Writer.write_all returned _) }
-  claim Writer.write_all.calls.size == 1 and StateLog.finish.calls.size == 1
+  claim before StateQueue.finish(is_complete) { is_complete == (Writer.write_all returned _) }
+  claim Writer.write_all.calls.size == 1 and StateQueue.finish.calls.size == 1
 
   var writer = Writer { path, outlets }, is_complete = true
   writer.write_all() catch _ { is_complete = false }
-  StateLog.finish(is_complete)
+  StateQueue.finish(is_complete)
   take writer.stream
 }
 
 fn Writer.write_all(edit self) {
   // All that's taken is written once and in order, and nothing is after a write has failed.
-  claim before Writer.write_events(_, events) {
-    last state_log.next_events returned taken and taken == some(events)
+  claim before Writer.write_updates(_, updates) {
+    last state_queue.next_updates returned taken and taken == some(updates)
   }
 
-  claim before Writer.write_events {
-    Writer.write_events.calls.size + 1 == state_log.next_events.calls.size
+  claim before Writer.write_updates {
+    Writer.write_updates.calls.size + 1 == state_queue.next_updates.calls.size
   }
 
-  claim before state_log.next_events {
-    Writer.write_events.calls.size == state_log.next_events.calls.size
-      and Writer.write_events never failed
+  claim before state_queue.next_updates {
+    Writer.write_updates.calls.size == state_queue.next_updates.calls.size
+      and Writer.write_updates never failed
   }
 
   // It only succeeds once `ended` has been written.
   claim if succeeds {
-    last Writer.write_events(_, events) returned _ and events.last() is some(:ended(_))
+    last Writer.write_updates(_, updates) returned _ and updates.last() is some(:ended(_))
   }
 
   loop {
-    events = state_log.next_events() else fail error.other("the writer was canceled")
-    @write_events(events)
-    if events.last() is some(:ended(_)) { return }
+    updates = state_queue.next_updates() else fail error.other("the writer was canceled")
+    @write_updates(updates)
+    if updates.last() is some(:ended(_)) { return }
   }
 }
 
-fn Writer.write_events(edit self, events: [Event]) {
-  for batch in events.chunks(batch_lines) {
-    @write(batch.map(event => event.line()).join(""))
+fn Writer.write_updates(edit self, updates: [Update]) {
+  for batch in updates.chunks(batch_lines) {
+    @write(batch.map(update => update.line()).join(""))
     _ = tasks.sleep(0s)
   }
 }
@@ -67,7 +67,7 @@ fn Writer.write_events(edit self, events: [Event]) {
 // The deadline only limits waiting for other programs, so that a slow disk loses no line.
 fn Writer.write(edit self, lines: Str) {
   while not @try_write(lines) {
-    if state_log.is_past_deadline() or tasks.sleep(line_file.retry_time) is not :woke {
+    if state_queue.is_past_deadline() or tasks.sleep(line_file.retry_time) is not :woke {
       fail error.other("the file didn't take the lines in time")
     }
   }
@@ -100,7 +100,7 @@ fn Writer.try_write(edit self, lines: Str) -> Bool {
 }
 
 fn send(to: Outlet, lines: Str) {
-  tasks.cancel_when(() => send_in_pieces(to, lines), () => state_log.wait_for_deadline())
+  tasks.cancel_when(() => send_in_pieces(to, lines), () => state_queue.wait_for_deadline())
 }
 
 fn send_in_pieces(to: Outlet, lines: [u8]) {

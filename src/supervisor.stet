@@ -11,7 +11,7 @@ import ./process { CannotStart, Exit, Process }
 import ./relay { Relay }
 import ./signal_table { SignalTable }
 import ./signals { Signal }
-import ./state_log { StateLog }
+import ./state_queue { StateQueue }
 import ./translator { Service, Translator }
 
 // How long past the stop limit the wrapper waits for the service to go and its output to be read,
@@ -281,7 +281,7 @@ fn Supervisor.receive_all(edit self, arrived: [Signal]) {
   }
 
   claim @translator.ledger.size() == (old @translator).ledger.size() + arrived.size
-  claim if (old @translator).has_ended { @translator.has_ended and StateLog.add never called }
+  claim if (old @translator).has_ended { @translator.has_ended and StateQueue.add never called }
 
   for signal in arrived { @translator.receive(signal, @now()) }
 }
@@ -294,8 +294,8 @@ fn Supervisor.close(edit self, edit signals: Inbox, exit: Exit, lost_output: Boo
   claim result.report.entries.size == (old @translator).ledger.size() + count_taken()
 
   // `ended` is reported once, and last. The log says so unless every line has been written.
-  claim StateLog.end.calls.size == 1 and StateLog.add never called
-  claim last StateLog.progress returned progress
+  claim StateQueue.end.calls.size == 1 and StateQueue.add never called
+  claim last StateQueue.progress returned progress
     and result.report.lost_states == (progress is not :complete)
 
   // That wait leaves the log at least half of its time.
@@ -307,7 +307,7 @@ fn Supervisor.close(edit self, edit signals: Inbox, exit: Exit, lost_output: Boo
   // The states come first, since the log says whether any were lost. They get up to half its time.
   now = @now()
   patience = @time_for_log(now)
-  StateLog.end(now, deadline: @began + now + patience / 2)
+  StateQueue.end(now, deadline: @began + now + patience / 2)
   @wait_for_states(edit signals)
   waited = min(@now() - now, patience / 2)
 
@@ -319,7 +319,7 @@ fn Supervisor.close(edit self, edit signals: Inbox, exit: Exit, lost_output: Boo
     killed_leftovers: exit.killed_leftovers,
     reached_stop_limit: @translator.was_killed,
     lost_output,
-    lost_states: StateLog.progress() is not :complete,
+    lost_states: StateQueue.progress() is not :complete,
   }
 
   Finished { report, time_for_log: patience - waited }
@@ -336,10 +336,10 @@ fn Supervisor.wait_for_states(edit self, edit signals: Inbox) {
 
   claim @translator.ledger.size() == (old @translator).ledger.size() + count_taken()
   claim @translator.has_ended and @translator.firings == (old @translator).firings
-  claim StateLog.add never called
+  claim StateQueue.add never called
 
-  while StateLog.progress() is :writing {
-    _ = tasks.race(() => signals.wait(), () => state_log.wait_for_writer())
+  while StateQueue.progress() is :writing {
+    _ = tasks.race(() => signals.wait(), () => state_queue.wait_for_writer())
     @receive_all(signals.take_all())
   }
 }

@@ -1,10 +1,10 @@
 // Decides what becomes of each signal. It's told what happened and when, and it reaches the service
-// only through the port below. It tells the StateLog of each state that it enters.
+// only through the port below. It tells the StateQueue of each state that it enters.
 import ./ledger { Arrival, Effect, Firing, Ledger, Outcome }
 import ./phrases { Found }
 import ./signal_table { Delivery, Phrase, Row, SignalTable, State, Timeout, is_reload_signal }
 import ./signals { Signal }
-import ./state_log { Change, StateLog }
+import ./state_queue { Change, StateQueue }
 
 pub port Service {
   // Returns false if the signal wasn't sent.
@@ -85,8 +85,8 @@ spec fn count_reloads(rows: [Row]) -> Int {
 
 // Whether the current call has reported one entry into `to`, or none if the state stayed.
 spec fn has_reported(from: State, to: State, at: Duration, by_timeout: Bool) -> Bool {
-  StateLog.add.calls.size == (if to == from { 0 } else { 1 })
-    and every StateLog.add(change) returned _ { change == Change { state: to, at, by_timeout } }
+  StateQueue.add.calls.size == (if to == from { 0 } else { 1 })
+    and every StateQueue.add(change) returned _ { change == Change { state: to, at, by_timeout } }
 }
 
 pub fn Translator.new(rules: SignalTable) -> Translator {
@@ -270,7 +270,7 @@ fn Translator.enter(edit self, state: State, now: Duration, by_timeout: Bool = f
 
   @state = state
   @entered_at = now
-  StateLog.add(Change { state, at: now, by_timeout })
+  StateQueue.add(Change { state, at: now, by_timeout })
 }
 
 // Takes in a line of output. This releases nothing, since the next line may already say that it's
@@ -309,19 +309,19 @@ pub fn Translator.hear(edit self, line: [Found], now: Duration) {
 
   // Each state that the line leads to is reported, in order, even if the line then leaves it.
   claim if line.all(found => not leads_out(@rules, old @state, found, 0)) {
-    StateLog.add never called
+    StateQueue.add never called
   }
 
   claim every at, first in line {
     if wins(@rules, old @state, line, at, 0) {
       through = @rules.phrases[first.index].to
-      StateLog.add.calls.size == (if @state == through { 1 } else { 2 })
-        and StateLog.add.calls[0].args.change.state == through
-        and StateLog.add.calls[StateLog.add.calls.size - 1].args.change.state == @state
+      StateQueue.add.calls.size == (if @state == through { 1 } else { 2 })
+        and StateQueue.add.calls[0].args.change.state == through
+        and StateQueue.add.calls[StateQueue.add.calls.size - 1].args.change.state == @state
     }
   }
 
-  claim before StateLog.add(change) { change.at == now and not change.by_timeout }
+  claim before StateQueue.add(change) { change.at == now and not change.by_timeout }
 
   // A service that says it's no longer ready only counts as ready if it then says so again.
   claim if old @state is :ready
@@ -631,7 +631,7 @@ pub fn Translator.end(edit self) {
 
   claim @stop_requested_at == old @stop_requested_at and @was_killed == old @was_killed
   claim @state == old @state and @firings == old @firings
-  claim StateLog.add never called
+  claim StateQueue.add never called
 
   @ledger.drop_held(:service_ended)
   @has_ended = true

@@ -1,4 +1,4 @@
-import ./state_log { Changes }
+import ./state_queue { PendingUpdates }
 import ./table_file
 
 const example: Str = embed "../example/old-service.table"
@@ -19,7 +19,7 @@ FakeService is Service {
   fn kill(edit self) { @kills += 1 }
 }
 
-with Service = FakeService {}, StateLog = Changes.new()
+with Service = FakeService {}, StateQueue = PendingUpdates.new()
 
 fn starting() -> Translator { Translator.new(table_file.parse(example)) }
 
