@@ -5,7 +5,7 @@ import ./ledger { DropReason, Effect, Firing, Outcome }
 import ./phrases { Scanner }
 import ./signal_table { Action, Delivery, Draft, Phrase, Remedy, Row, State, Timeout }
 import ./signals { Signal }
-import ./state_queue { Change, PendingUpdates, Update, StateQueue }
+import ./state_queue { Change, PendingUpdates, StateQueue, Update }
 import ./translator { Service, Translator }
 
 const stop_wait = 2s

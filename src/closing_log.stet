@@ -1,15 +1,15 @@
 // Words the log that accounts for a run.
+import ./elapsed
 import ./ledger { Entry, Firing, Outcome }
 import ./signals { Signal }
-import ./elapsed
 
 // How the service's process ended.
 pub type Ending =
   | exited(code: Int)
   | signaled(number: Int)
   | not_started(reason: Text, is_missing: Bool)
-  | unconfirmed  // It was killed, but hadn't gone when the wrapper had to leave.
-  | unreported   // It ended, but its status comes with its workers' end, which was too late.
+  | not_seen_to_end          // It was sent KILL, but hadn't ended when the wrapper had to leave.
+  | ended_with_unknown_code  // Its code comes with its workers' end, which was too late.
 
 // Returns the code that a shell would have reported for the service.
 pub fn Ending.exit_code(self) -> u8 {
@@ -17,7 +17,7 @@ pub fn Ending.exit_code(self) -> u8 {
     :exited(code) => u8(code)
     :signaled(number) => u8(128 + number)
     :not_started(_, is_missing) => if is_missing { 127 } else { 126 }
-    :unconfirmed | :unreported => Signal.kill.exit_code()
+    :not_seen_to_end | :ended_with_unknown_code => Signal.kill.exit_code()
   }
 }
 
@@ -178,7 +178,8 @@ fn describe_ending(ending: Ending) -> Text {
       none => "was ended by signal {number}"
     }
     :not_started(reason, _) => "couldn't be started: {reason}"
-    :unconfirmed => "was sent KILL, but wasn't seen to end"
-    :unreported => "ended, but its exit code isn't known, since its workers hadn't gone"
+    :not_seen_to_end => "was sent KILL, but wasn't seen to end"
+    :ended_with_unknown_code =>
+      "ended, but its exit code isn't known, since its workers hadn't gone"
   }
 }

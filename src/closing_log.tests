@@ -64,7 +64,7 @@ test "timeouts go among the signals by time, and aren't in the totals" {
 }
 
 test "only a timeout that gives up changes the exit code" {
-  ending = each(Ending.exited(0), :exited(3), :signaled(9), :unconfirmed)
+  ending = each(Ending.exited(0), :exited(3), :signaled(9), :not_seen_to_end)
   as_ready = Firing { state: :starting, at: 1s, effect: :taken_as_ready }
   var report = Report { began: Moment.epoch(), entries: [], firings: [as_ready], ending }
   expect report.exit_code() == ending.exit_code()
@@ -75,7 +75,7 @@ test "only a timeout that gives up changes the exit code" {
 }
 
 expect describe_outcome(:merged(:reload_under_way)) == "merged into the reload under way"
-expect describe_ending(:unconfirmed) == "was sent KILL, but wasn't seen to end"
+expect describe_ending(:not_seen_to_end) == "was sent KILL, but wasn't seen to end"
 expect describe_ending(:signaled(32)) == "was ended by signal 32"
 expect Ending.exited(255).exit_code() == 255 and Ending.signaled(15).exit_code() == 143
-expect Ending.unconfirmed.exit_code() == 137
+expect Ending.not_seen_to_end.exit_code() == 137

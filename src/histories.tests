@@ -124,15 +124,15 @@ test "no history harms the service or escapes the account" (choices: Choices, st
         wrapper.hear([Found { index: Int(change), start: 0 }], now)
       }
       :round_ends => {
-        wrapper.advance(now, is_behind: false)
+        wrapper.advance(now, is_behind: false, unfinished: [])
         expect not (Service.state is :ready and Service.is_owed_reload)
       }
       // As in the real loop, time alone only wakes the wrapper at the deadline that it named.
       :second_passes => {
-        wrapper.advance(now, is_behind: false)
+        wrapper.advance(now, is_behind: false, unfinished: [])
         now += 1s
         if wrapper.next_deadline() is some(deadline) and deadline <= now {
-          wrapper.advance(now, is_behind: false)
+          wrapper.advance(now, is_behind: false, unfinished: [])
         }
 
         waited = first_stop.map(at => now - at) else 0s

@@ -18,7 +18,7 @@ pub type Process {
 }
 
 // With `joins_streams`, the output and errors share one pipe, which keeps their lines in order.
-pub fn start(program: Setting, arguments: [Text], joins_streams: Bool = false) -> Process {
+pub fn start(program: Setting, arguments: [Text], joins_streams: Bool) -> Process {
   options = exec.Start {
     // A background group that read from the terminal would be suspended.
     input: if Terminal.is_terminal(:input) { :discard } else { :inherit },

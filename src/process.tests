@@ -7,15 +7,19 @@ with Exec, Scripts = FakeExec.new(),
   ProcessControl = FakeProcess.new()
 
 test "a service that can't start ends as it would in a shell" {
-  expect start("absent", []) fails CannotStart { ending: :not_started(_, true) }
+  expect start("absent", [], joins_streams: false) fails CannotStart {
+    ending: :not_started(_, true),
+  }
 
   Exec.register("notes.txt", Script { runnable: false })
-  expect start("notes.txt", []) fails CannotStart { ending: :not_started(_, false) }
+  expect start("notes.txt", [], joins_streams: false) fails CannotStart {
+    ending: :not_started(_, false),
+  }
 }
 
 test "a signal only counts as sent while the service is running" {
   Exec.register("service", Script { steps: [:sleep(1m)], code: 3, ignores_signals: true })
-  process = start("service", ["--port", "80"])
+  process = start("service", ["--port", "80"], joins_streams: false)
   expect Exec.calls == [["service", "--port", "80"]]
 
   with Service = process.target() {
@@ -29,7 +33,7 @@ test "a signal only counts as sent while the service is running" {
 
 test "a kill ends a service that ignores signals" {
   Exec.register("service", Script { steps: [:sleep(1h)], ignores_signals: true })
-  process = start("service", [])
+  process = start("service", [], joins_streams: false)
   with Service = process.target() { Service.kill() }
   process.wait()
   expect process.exit()?.ending == :signaled(9)
@@ -38,7 +42,7 @@ test "a kill ends a service that ignores signals" {
 test "a service that's missing from /proc has exited, unless it's only hidden"
     with unix.Process = FakeProcess.new(), Machine = FakeMachine.new() {
   Exec.register("service", Script { steps: [:sleep(1m)] })
-  process = start("service", [])
+  process = start("service", [], joins_streams: false)
   expect not process.has_exited()
 
   Machine.process.answer_next(:failed(:missing))

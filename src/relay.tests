@@ -17,7 +17,7 @@ const rereading: Line = [Found { index: 1, start: 0 }]
 // Returns a service that has already printed all of this.
 fn service_after(steps: List<ScriptStep>) -> Process {
   Exec.register("service", Script { steps })
-  service = process.start("service", [])
+  service = process.start("service", [], joins_streams: false)
   _ = tasks.sleep(1s)
   service
 }

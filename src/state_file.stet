@@ -7,7 +7,7 @@ import net
 import tasks
 import ./line_file
 import ./outlet { Outlet, Outlets }
-import ./state_queue { Update, StateQueue }
+import ./state_queue { StateQueue, Update }
 
 // Wording more lines than this without a pause would hold up the event loop.
 const batch_lines = 1 << 16

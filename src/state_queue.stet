@@ -1,8 +1,8 @@
 // The changes of state that are still to be reported, and their wording. The event loop adds to
 // them without ever waiting, and another task writes them out.
 import tasks
-import ./signal_table { State }
 import ./elapsed
+import ./signal_table { State }
 
 // An entry into a state. `by_timeout` says that a timeout led to it directly.
 pub data Change { state: State, at: Duration, by_timeout: Bool = false }

@@ -55,8 +55,14 @@ pub fn run(
       () => backlog.pass_on(:error, outlets.error),
     )
 
-    exit = supervisor.exit
-      else Exit { ending: if supervisor.translator.has_ended { :unreported } else { :unconfirmed } }
+    exit = supervisor.exit else Exit {
+      ending: if supervisor.translator.has_ended {
+        :ended_with_unknown_code
+      } else {
+        :not_seen_to_end
+      },
+    }
+
     supervisor.close(edit signals, exit, lost_output: relay.has_lost_output())
   }
 }

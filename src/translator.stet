@@ -468,7 +468,7 @@ pub fn Translator.time_out(edit self, known_until: Duration, now: Duration, is_b
 // Output that hasn't been heard may say that it's no longer ready, or seem to end a new reload.
 // `is_behind` says that some is unread, and `unfinished` has the positions of the phrases on lines
 // that haven't ended.
-pub fn Translator.advance(edit self, now: Duration, is_behind: Bool, unfinished: [Size] = []) {
+pub fn Translator.advance(edit self, now: Duration, is_behind: Bool, unfinished: [Size]) {
   require unfinished.all(index => index < @rules.phrases.size)
 
   spec is_unsafe = is_behind or any index in unfinished {

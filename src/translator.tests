@@ -26,13 +26,13 @@ fn starting() -> Translator { Translator.new(table_file.parse(example)) }
 fn Translator.gets(edit self, incoming: [Signal], now: Duration) {
   for signal in incoming {
     @receive(signal, now)
-    @advance(now, is_behind: false)
+    @advance(now, is_behind: false, unfinished: [])
   }
 }
 
 fn Translator.prints(edit self, phrase: Found, now: Duration) {
   @hear([phrase], now)
-  @advance(now, is_behind: false)
+  @advance(now, is_behind: false, unfinished: [])
 }
 
 fn Translator.outcomes(self) -> List<Outcome> { @ledger.entries().map(entry => entry.outcome) }
@@ -70,13 +70,13 @@ test "while some output is unheard, a reload waits, but a signal ahead of it or 
   var translator = starting()
   translator.gets([:usr1, :hup], 1s)
   translator.hear([accepting], 2s)
-  translator.advance(2s, is_behind: true)
+  translator.advance(2s, is_behind: true, unfinished: [])
   expect Service.got == [:usr2]
 
-  translator.advance(3s, is_behind: false)
+  translator.advance(3s, is_behind: false, unfinished: [])
   translator.gets([:term], 4s)
   translator.hear([loaded], 5s)
-  translator.advance(5s, is_behind: true)
+  translator.advance(5s, is_behind: true, unfinished: [])
   expect Service.got == [:usr2, :hup, :winch]
 }
 
@@ -107,14 +107,14 @@ test "a stop is delivered at stop-wait and enforced at stop-limit, both from the
   translator.gets([:term], 6s - 1us)
   expect Service.got == [] and translator.next_deadline() == 6s
 
-  translator.advance(6s, is_behind: false)
+  translator.advance(6s, is_behind: false, unfinished: [])
   expect Service.got == [:winch] and translator.next_deadline() == 11s
 
   translator.gets([:term], 11s - 1us)
   expect Service.kills == 0
 
-  translator.advance(11s, is_behind: false)
-  translator.advance(12s, is_behind: false)
+  translator.advance(11s, is_behind: false, unfinished: [])
+  translator.advance(12s, is_behind: false, unfinished: [])
   expect Service.kills == 1 and translator.next_deadline() is none
 }
 
@@ -159,7 +159,7 @@ test "nothing is held or sent once the service has ended" {
   translator.gets([:hup, :quit], 1s)
   translator.end()
   translator.gets([:int], 2s)
-  translator.advance(1h, is_behind: false)
+  translator.advance(1h, is_behind: false, unfinished: [])
   expect translator.outcomes()
     == [:dropped(:service_ended), :dropped(:unlisted), :dropped(:service_ended)]
   expect Service.got == [] and Service.kills == 0
@@ -171,7 +171,7 @@ fn starting_with(timeouts: Str) -> Translator {
 
 fn Translator.wakes(edit self, now: Duration) {
   @time_out(now, now, is_behind: false)
-  @advance(now, is_behind: false)
+  @advance(now, is_behind: false, unfinished: [])
 }
 
 test "a timeout fires once, when its time is known to be up and all the output has been read" {
