@@ -3,10 +3,6 @@
 import io
 import system { Disk }
 import unix { FileControl }
-import ./outlet { Stream }
-
-// How long to leave a file that's locked before trying it again.
-pub const retry_time = 10ms
 
 // Makes the file if it's missing. Returns false, with nothing written, if it's locked.
 pub fn try_add(path: Path, lines: Str) -> Bool {
@@ -14,12 +10,15 @@ pub fn try_add(path: Path, lines: Str) -> Bool {
   true
 }
 
-fn add(path: Path, lines: Str) {
-  if is_stream(path) {
-    io.append_lines(path, lines, wait: 0s)
-    return
-  }
+// The same for a device such as /dev/null, or a name such as /dev/stderr, which io.append_lines
+// writes without a lock or a second look, even if it leads to a file. It would wait for a reader
+// without a limit, so don't give it lines for a stream that has one.
+pub fn try_add_directly(path: Path, lines: Str) -> Bool {
+  io.append_lines(path, lines, wait: 0s) catch io.Error { reason: :busy, .. } { return false }
+  true
+}
 
+fn add(path: Path, lines: Str) {
   var file = open_locked(path)
 
   // Whoever had the lock last may have taken the file away. If the next one goes too, then these
@@ -35,14 +34,6 @@ fn add(path: Path, lines: Str) {
   }
 
   file.unlock()
-}
-
-// Whether it's a device such as /dev/null, or a name such as /dev/stderr, which io.append_lines
-// writes without a lock or a second look, even if it leads to a file.
-fn is_stream(path: Path) -> Bool {
-  stat = io.stat(path) else return false
-  stat.kind is not :file
-    or (io.stat_no_follow(path)?.kind is some(:link) and io.is_same_file(path, Stream.error.path()))
 }
 
 // Opens it to append. If it's the wrapper's standard output or error, that's switched to append

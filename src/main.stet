@@ -10,9 +10,10 @@ import system
 import tasks
 import unix { ProcessControl }
 import ./descriptors
+import ./destination
 import ./inbox { Inbox }
-import ./line_file
-import ./outlet { Outlet, Outlets }
+import ./log_file
+import ./outlet
 import ./process
 import ./signal_table { SignalTable }
 import ./state_file
@@ -80,50 +81,13 @@ fn check(file: cli.File) -> u8 {
   0
 }
 
-// Finds out now whether a log can be written, and not when the service has already run.
-fn check_log(file: cli.File, rules: cli.File, name: Literal) {
+// Finds out now whether the log or the states can go there, and not when the service has run.
+fn prepare_destination(file: cli.File, rules: cli.File, name: Literal) {
   if io.is_same_file(file.path(), rules.path()) {
     fail error.other("{name} can't be the table's file")
   }
 
-  // Waiting here would hold up a stop. So a pipe isn't opened, since it may have no reader yet, and
-  // a file that's locked passes.
-  if io.stat(file.path())?.kind is some(:pipe) { return }
-  _ = line_file.try_add(file.path(), "")
-  if io.stat(file.path())?.kind is some(:file) { descriptors.switch_to_append(file.path()) }
-}
-
-// Returns whether all of the log was written where it was meant to go. `patience` only limits
-// waiting for other programs, so that a long log or a slow disk doesn't lose the account.
-fn write_log(text: Str, file: cli.File?, outlets: Outlets, patience: Duration) -> Bool {
-  named = file else return write_within(patience, outlets.error, text)
-
-  add_to(named.path(), text, outlets, patience / 2) catch e {
-    _ = write_within(patience / 2, outlets.error, "sigtrans: {e}\n{text}")
-    return false
-  }
-
-  true
-}
-
-// line_file would wait for a stream's reader without a limit, so it's only given files.
-fn add_to(path: Path, text: Str, outlets: Outlets, patience: Duration) {
-  if io.stat(path)?.kind is none | some(:file) {
-    deadline = Clock.monotonic() + patience
-    while not line_file.try_add(path, text) {
-      if Clock.monotonic() >= deadline { fail io.error(path, :busy) }
-      _ = tasks.sleep(line_file.retry_time)
-    }
-  } else if outlets.named(path) is some(own) {
-    if not write_within(patience, own, text) { fail error.other("the log's stream didn't take it") }
-  } else {
-    tasks.limit_waits(patience, () => exec.output_to(path, add => add(text)))
-  }
-}
-
-fn write_within(patience: Duration, to: Outlet, text: Str) -> Bool {
-  lines = "\n{text}"  // This ends any line that the service left unfinished.
-  tasks.limit_waits(patience, () => to.write(lines))
+  destination.prepare(file.path())
 }
 
 fn run(program: Setting, arguments: [Text], options: Run) -> u8 {
@@ -138,7 +102,7 @@ fn run(program: Setting, arguments: [Text], options: Run) -> u8 {
   }
 }
 
-// There's only an Inbox while signals are being caught. This fails if a log can't be used.
+// There's only an Inbox while signals are being caught. This fails if a destination can't be used.
 fn serve(
   rules: SignalTable,
   program: Setting,
@@ -146,8 +110,8 @@ fn serve(
   options: Run,
   edit signals: Inbox,
 ) -> u8 {
-  if options.log is some(file) { check_log(file, options.rules, "the log") }
-  if options.states is some(file) { check_log(file, options.rules, "the states' file") }
+  if options.log is some(file) { prepare_destination(file, options.rules, "the log") }
+  if options.states is some(file) { prepare_destination(file, options.rules, "the states' file") }
 
   outlets = outlet.open()
   queue = if options.states is none { PendingUpdates.unwanted() } else { PendingUpdates.new() }
@@ -162,7 +126,7 @@ fn serve(
     )
   }
 
-  is_logged = write_log(report.text(), options.log, outlets, time_for_log)
+  is_logged = log_file.write(report.text(), options.log?.path(), outlets, time_for_log)
   if is_logged { report.exit_code() } else { lost_log_code }
 }
 

@@ -14,7 +14,13 @@ pub fn Stream.path(self) -> Path {
   if self is :output { "/dev/stdout" } else { "/dev/stderr" }
 }
 
-fn Stream.is_terminal(self) -> Bool {
+// Returns the wrapper's stream that a path leads to, by whatever name. Output wins if both go
+// there.
+pub fn Stream.at(path: Path) -> Stream? {
+  Stream.all.first_where(stream => io.is_same_file(path, stream.path()))
+}
+
+pub fn Stream.is_terminal(self) -> Bool {
   Terminal.is_terminal(if self is :output { :output } else { :error })
 }
 
@@ -59,21 +65,8 @@ fn would_block(stream: Stream) -> Bool {
   stream.is_terminal() and (is_master or Exec.open_stream(stream.path(), :both) is not :ok(_))
 }
 
-// Returns the outlet that a path such as /dev/stdout leads to, if any.
-pub fn Outlets.named(self, path: Path) -> Outlet? {
-  if io.is_same_file(path, Stream.output.path()) { return @output }
-  if io.is_same_file(path, Stream.error.path()) { return @error }
-  none
-}
-
-// Like `named`, for lines whose loss mustn't change the exit code. The runtime turns 0 into 101 if
-// standard output's stream meets a full disk or a closed terminal, but not if a plain write does.
-// So the stream is only used where there's a reader to wait for.
-pub fn Outlets.for_states(self, path: Path) -> Outlet? {
-  if not io.is_same_file(path, Stream.output.path()) { return @named(path) }
-
-  has_reader = io.stat(path)?.kind is some(:pipe | :socket) or Stream.output.is_terminal()
-  if has_reader { @output } else { :plain(:output) }
+pub fn Outlets.of(self, stream: Stream) -> Outlet {
+  if stream is :output { @output } else { @error }
 }
 
 // Returns whether all of the bytes were written.

@@ -5,6 +5,7 @@ import exec
 import io
 import net
 import tasks
+import ./destination
 import ./line_file
 import ./outlet { Outlet, Outlets }
 import ./state_queue { StateQueue, Update }
@@ -64,39 +65,36 @@ fn Writer.write_updates(edit self, updates: [Update]) {
   }
 }
 
-// The deadline only limits waiting for other programs, so that a slow disk loses no line.
 fn Writer.write(edit self, lines: Str) {
-  while not @try_write(lines) {
-    if state_queue.is_past_deadline() or tasks.sleep(line_file.retry_time) is not :woke {
-      fail error.other("the file didn't take the lines in time")
-    }
+  if not destination.keep_trying(() => @try_write(lines), () => state_queue.is_past_deadline()) {
+    fail error.other("the file didn't take the lines in time")
   }
 }
 
 // Returns false, with nothing written, if a file is locked or a pipe has no reader yet.
 fn Writer.try_write(edit self, lines: Str) -> Bool {
-  if @stream is none {
-    // This is asked even of a file, or the service's output would be written over these lines.
-    // If the system won't say, the path is taken to be a place of its own.
-    shared = @outlets.for_states(@path) catch _ { none }
-    if shared is some(own) {
-      send(own, lines)
-      return true
-    }
-
-    if io.stat(@path)?.kind is some(:pipe | :char_device) {
-      match Exec.open_stream(@path, :writes) {
-        :ok(stream) => @stream = stream
-        :failed(:closed) => return false
-        :failed(:invalid) => {}  // It's a device such as /dev/null, which is added to like a file.
-        :failed(reason) => fail io.error(@path, reason)
-      }
-    }
+  if @stream is some(stream) {
+    send(:connection(stream.id()), lines)
+    return true
   }
 
-  stream = @stream else return line_file.try_add(@path, lines)
-  send(:connection(stream.id()), lines)
-  true
+  match destination.route(@path, :states, @outlets) {
+    :file => line_file.try_add(@path, lines)
+    :direct => line_file.try_add_directly(@path, lines)
+    :own(outlet) => {
+      send(outlet, lines)
+      true
+    }
+    :stream => match Exec.open_stream(@path, :writes) {
+      :ok(stream) => {
+        @stream = stream
+        @try_write(lines)
+      }
+      :failed(:closed) => false
+      :failed(:invalid) => line_file.try_add_directly(@path, lines)  // It's like /dev/null.
+      :failed(reason) => fail io.error(@path, reason)
+    }
+  }
 }
 
 fn send(to: Outlet, lines: Str) {
