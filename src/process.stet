@@ -2,6 +2,7 @@
 import exec
 import net
 import system
+import tasks
 import unix { Machine, ProcessControl, Terminal }
 import ./closing_log { Ending }
 import ./signals { Signal }
@@ -10,11 +11,16 @@ import ./translator { Service }
 pub data CannotStart { ending: Ending }
 pub data Exit { ending: Ending, killed_leftovers: Bool = false }
 
+// How much of the service has been seen to end. The system only gives its exit code, and only stops
+// taking signals for it, once the workers that it left behind have gone too.
+pub type Life = running | own_process_ended | all_gone(Exit)
+
 // Dropping a Process kills the service.
 pub type Process {
   child: exec.Child,
   pub readonly output: net.ConnId,
   pub readonly error: net.ConnId?,  // none if its errors share the pipe for its output
+  pub readonly life: Life = :running,
 }
 
 // With `joins_streams`, the output and errors share one pipe, which keeps their lines in order.
@@ -42,13 +48,36 @@ pub fn start(program: Setting, arguments: [Text], joins_streams: Bool) -> Proces
   Process { child, output, error }
 }
 
-// Waits until the service and its workers have gone or the task is canceled, and leaves the status
-// for `exit`.
-pub fn Process.wait(self) { _ = Exec.wait_without_reaping(@child) }
+// Waits until `check_all_gone` has something to learn, or the task is canceled.
+pub fn Process.wait(self) {
+  if @life is :all_gone(_) {
+    _ = tasks.sleep(forever)
+  } else {
+    _ = Exec.wait_without_reaping(@child)
+  }
+}
 
-// Whether the service's own process has ended. Its workers may take a while longer to die, and
-// until they have, `exit` has nothing to say and the system still takes signals for it.
-pub fn Process.has_exited(self) -> Bool {
+// Learns whether the service and its workers have all gone. This is cheap.
+pub fn Process.check_all_gone(edit self) {
+  if @life is not :all_gone(_) and @collect_exit() is some(exit) { @life = :all_gone(exit) }
+}
+
+// Learns whether the service's own process has ended, though its workers may take a while longer to
+// die. This takes several system calls.
+pub fn Process.check_own_process(edit self) {
+  if @life is :running and @has_own_process_ended() { @life = :own_process_ended }
+}
+
+// What to report of the service if the wrapper leaves now.
+pub fn Process.exit(self) -> Exit {
+  match @life {
+    :running => Exit { ending: :not_seen_to_end }
+    :own_process_ended => Exit { ending: :ended_with_unknown_code }
+    :all_gone(exit) => exit
+  }
+}
+
+fn Process.has_own_process_ended(self) -> Bool {
   pid = Exec.pid(@child)
   if pid <= 0 or Machine.process(pid) is not :failed(:missing) { return false }
 
@@ -57,9 +86,8 @@ pub fn Process.has_exited(self) -> Bool {
   ProcessControl.wait_for_exit(pid, start_time: 0) is :exited
 }
 
-// Returns none until the service and its workers have gone. Don't call it again once it has
-// returned an Exit.
-pub fn Process.exit(self) -> Exit? {
+// Returns none until the service and its workers have gone.
+fn Process.collect_exit(self) -> Exit? {
   if not Exec.has_ended(@child) { return none }
 
   killed_leftovers = Exec.killed_leftovers(@child)

@@ -20,12 +20,7 @@ const grace = 2s
 
 pub data Finished { report: Report, time_for_log: Duration }
 
-type Supervisor {
-  translator: Translator,
-  began: MonotonicTime,
-  began_on: Moment,
-  exit: Exit? = none,
-}
+type Supervisor { translator: Translator, began: MonotonicTime, began_on: Moment }
 
 // Runs the service until it has ended, and accounts for the signals that came meanwhile.
 pub fn run(
@@ -41,7 +36,7 @@ pub fn run(
     began_on: Clock.now(),
   }
 
-  service = process.start(program, arguments, outlets.are_joined) catch CannotStart { ending } {
+  var service = process.start(program, arguments, outlets.are_joined) catch CannotStart { ending } {
     with Service = process.no_target() {
       return supervisor.close(edit signals, Exit { ending }, lost_output: false)
     }
@@ -50,26 +45,20 @@ pub fn run(
   var relay = Relay.new(service.output, service.error, rules.phrases.map(phrase => phrase.text))
   with Service = service.target(), Backlog = Backlogs.new() {
     _ = tasks.race(
-      () => supervisor.watch(service, edit relay, edit signals),
+      () => supervisor.watch(edit service, edit relay, edit signals),
       () => backlog.pass_on(:output, outlets.output),
       () => backlog.pass_on(:error, outlets.error),
     )
 
-    exit = supervisor.exit else Exit {
-      ending: if supervisor.translator.has_ended {
-        :ended_with_unknown_code
-      } else {
-        :not_seen_to_end
-      },
-    }
-
-    supervisor.close(edit signals, exit, lost_output: relay.has_lost_output())
+    supervisor.close(edit signals, service.exit(), lost_output: relay.has_lost_output())
   }
 }
 
 fn Supervisor.now(self) -> Duration { Clock.monotonic() - @began }
 
-fn Supervisor.watch(edit self, service: Process, edit relay: Relay, edit signals: Inbox) {
+fn Supervisor.watch(edit self, edit service: Process, edit relay: Relay, edit signals: Inbox) {
+  proved require service.life is :running
+
   // A round reads the output, then takes the signals if it has anything to decide, and then acts.
   claim before Inbox.take_all {
     Relay.listen.calls.size == Translator.advance.calls.size + 1
@@ -132,20 +121,18 @@ fn Supervisor.watch(edit self, service: Process, edit relay: Relay, edit signals
   claim before Translator.advance(_, now, _) { last Supervisor.now returned time and now == time }
 
   // Returning kills the service, so that waits until it has ended or its stop limit has run out.
-  claim @exit is not none
+  claim service.life is :all_gone(_)
     or (@translator.stop_requested_at is some(at)
       and last Supervisor.now returned time
       and time >= at + @translator.rules.stop_limit)
 
   // Signals are only dropped for want of a service once it has really ended.
-  claim before Translator.end {
-    (last Process.exit returned exit and exit is not none) or last Process.has_exited returned true
-  }
+  claim before Translator.end { has_seen_end() }
 
   // The ledger gains as many signals as were taken.
   claim @translator.ledger.size() == (old @translator).ledger.size() + count_taken()
 
-  while not @is_finished(relay) {
+  while not @is_finished(service, relay) {
     // Without these invariants the proof is slow.
     invariant Relay.listen.calls.size == Translator.advance.calls.size
     invariant Supervisor.must_decide.calls.size == Translator.advance.calls.size
@@ -164,36 +151,39 @@ fn Supervisor.watch(edit self, service: Process, edit relay: Relay, edit signals
     // so that a stop which was sent before the ready phrase still cancels a held reload.
     must_decide = @must_decide(edit signals)
     @hear_all(relay.listen(is_urgent: must_decide))
-    if @exit is none and service.exit() is some(exit) {
-      @exit = exit
-      @translator.end()
-    }
+    service.check_all_gone()
 
     // Otherwise the output may not have been read, so one that has just come waits for a round.
     if must_decide {
       arrived = signals.take_all()
-      @look_for_end(service)
+      @look_for_end(edit service, is_about_to_act: true)
       @receive_all(arrived)
       @translator.time_out(known_until, @now(), is_behind: relay.is_behind())
     }
 
     // The time is read first, so that a service is only killed if it was still running by then.
     now = @now()
-    if @is_holding() or (@translator.kill_time() is some(limit) and now >= limit) {
-      @look_for_end(service)
-    }
-
+    @look_for_end(edit service, is_about_to_act: @translator.may_act(now))
     @translator.advance(now, is_behind: relay.is_behind(), unfinished: relay.unfinished())
   }
 }
 
-// Asking takes several system calls, so it's only done just before the service might be acted on.
-fn Supervisor.look_for_end(edit self, service: Process) {
-  claim (old @translator).has_ended or Process.has_exited called
-  claim @translator.has_ended == ((old @translator).has_ended or Process.has_exited returned true)
+// Tells the translator if the service has ended. It's only worth asking the system about the
+// service's own process just before that might be acted on.
+fn Supervisor.look_for_end(edit self, edit service: Process, is_about_to_act: Bool) {
+  claim if is_about_to_act and old service.life is :running { Process.has_own_process_ended called }
+  claim (service.life is not :running)
+    == (old service.life is not :running or Process.has_own_process_ended returned true)
+  claim @translator.has_ended == ((old @translator).has_ended or service.life is not :running)
   claim @translator.ledger.size() == (old @translator).ledger.size()
 
-  if not @translator.has_ended and service.has_exited() { @translator.end() }
+  if is_about_to_act { service.check_own_process() }
+  if service.life is not :running { @translator.end() }
+}
+
+spec fn has_seen_end() -> Bool {
+  (any Process.collect_exit returned exit { exit is not none })
+    or Process.has_own_process_ended returned true
 }
 
 spec fn count_lines() -> Int { Relay.listen.calls.sum(call => call.result?.size else 0) }
@@ -218,8 +208,8 @@ fn Supervisor.leaving_time(self) -> Duration? {
   @translator.kill_time().map(limit => limit + grace)
 }
 
-fn Supervisor.is_finished(self, relay: Relay) -> Bool {
-  (@exit is not none and relay.is_finished())
+fn Supervisor.is_finished(self, service: Process, relay: Relay) -> Bool {
+  (service.life is :all_gone(_) and relay.is_finished())
     or (@leaving_time() is some(leave) and @now() >= leave)
 }
 
@@ -257,16 +247,13 @@ fn Supervisor.wait(self, service: Process, relay: Relay, edit signals: Inbox) {
 
   time_left = @time_left(@now(), relay.is_behind())
 
-  // A source that has ended would return at once in every round.
   _ = tasks.race(
     () => signals.wait(),
     () => relay.wait(is_urgent: @awaits_phrase()),
-    () => if @exit is not none { idle() } else { service.wait() },
+    () => service.wait(),
     () => tasks.sleep(time_left),
   )
 }
-
-fn idle() { _ = tasks.sleep(forever) }
 
 fn Supervisor.hear_all(edit self, lines: [Line]) {
   claim before Translator.hear(_, line) { line == lines[Translator.hear.calls.size] }

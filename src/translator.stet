@@ -489,6 +489,7 @@ pub fn Translator.advance(edit self, now: Duration, is_behind: Bool, unfinished:
     (old @ledger.held).any(held => held.delivery.signal() == sent)
   }
 
+  claim if not (old self).may_act(now) { Service.signal never called and Service.kill never called }
   claim never uses Service.signal except [Translator.deliver]
 
   // Nothing stays held while the service is known to be ready, or past a stop's wait. If a reload
@@ -581,10 +582,19 @@ pub fn Translator.advance(edit self, now: Duration, is_behind: Bool, unfinished:
     @ledger.settle_oldest(outcome)
   }
 
-  if @kill_time() is some(limit) and now >= limit and not @was_killed and not @has_ended {
+  if @is_past_stop_limit(now) and not @was_killed and not @has_ended {
     Service.kill()
     @was_killed = true
   }
+}
+
+// Whether `advance` might signal or kill the service at this time.
+pub fn Translator.may_act(self, now: Duration) -> Bool {
+  not @ledger.held.is_empty() or @is_past_stop_limit(now)
+}
+
+fn Translator.is_past_stop_limit(self, now: Duration) -> Bool {
+  @kill_time() is some(limit) and now >= limit
 }
 
 // Whether a reload has to wait for the end of a line that has this phrase.
