@@ -59,67 +59,6 @@ fn Supervisor.now(self) -> Duration { Clock.monotonic() - @began }
 fn Supervisor.watch(edit self, edit service: Process, edit relay: Relay, edit signals: Inbox) {
   proved require service.life is :running
 
-  // A round reads the output, then takes the signals if it has anything to decide, and then acts.
-  claim before Inbox.take_all {
-    Relay.listen.calls.size == Translator.advance.calls.size + 1
-      and last Relay.listen(_, is_urgent) returned _
-      and is_urgent
-  }
-
-  claim before Translator.advance {
-    Inbox.take_all.calls.size == Supervisor.must_decide.calls.count(call => call.result == true)
-  }
-
-  claim before Translator.advance(_, _, is_behind) {
-    Relay.listen.calls.size == Translator.advance.calls.size + 1
-      and last Relay.is_behind returned answer
-      and answer == is_behind
-  }
-
-  // The phrases on unfinished lines are those that the latest read left.
-  claim before Translator.advance(_, _, _, unfinished) {
-    last Relay.unfinished returned answer and answer == unfinished
-  }
-
-  claim before Relay.unfinished { Relay.listen.calls.size == Translator.advance.calls.size + 1 }
-
-  // Every line that has been read is heard before anything is decided.
-  claim before Translator.advance { Translator.hear.calls.size == count_lines() }
-  claim before Inbox.take_all { Translator.hear.calls.size == count_lines() }
-
-  // They're heard just as they were read, and in that order.
-  claim never uses Translator.hear except [Supervisor.hear_all]
-  claim before Supervisor.hear_all(_, lines) {
-    last Relay.listen returned answer and answer == lines
-  }
-
-  // A timeout only fires once this round's lines and signals have been taken in.
-  claim before Translator.time_out(_, _, _, is_behind) {
-    Relay.listen.calls.size == Translator.advance.calls.size + 1
-      and Translator.hear.calls.size == count_lines()
-      and last Supervisor.must_decide returned true
-      and Inbox.take_all.calls.size
-        == Supervisor.must_decide.calls.count(call => call.result == true)
-      and last Relay.is_behind returned answer
-      and answer == is_behind
-  }
-
-  // No round skips asking whether there's anything to decide.
-  claim before Translator.advance {
-    Supervisor.must_decide.calls.size == Translator.advance.calls.size + 1
-  }
-
-  // Every round that has anything to decide gives the timeout its turn, by a time that was read.
-  claim before Translator.advance { Translator.time_out.calls.size == Inbox.take_all.calls.size }
-  claim before Translator.time_out(_, known_until, now) {
-    (any Supervisor.now returned earlier { known_until == earlier })
-      and last Supervisor.now returned time
-      and now == time
-  }
-
-  // The limits are measured by the clock's latest reading.
-  claim before Translator.advance(_, now, _) { last Supervisor.now returned time and now == time }
-
   // Returning kills the service, so that waits until it has ended or its stop limit has run out.
   claim service.life is :all_gone(_)
     or (@translator.stop_requested_at is some(at)
@@ -132,40 +71,112 @@ fn Supervisor.watch(edit self, edit service: Process, edit relay: Relay, edit si
   // The ledger gains as many signals as were taken.
   claim @translator.ledger.size() == (old @translator).ledger.size() + count_taken()
 
+  // Nothing is read, taken or decided between rounds.
+  claim never uses Relay.listen except [Supervisor.run_round]
+  claim never uses Inbox.take_all except [Supervisor.run_round]
+  claim never uses Translator.hear except [Supervisor.run_round]
+  claim never uses Translator.time_out except [Supervisor.run_round]
+  claim never uses Translator.advance except [Supervisor.run_round]
+
   while not @is_finished(service, relay) {
-    // Without these invariants the proof is slow.
-    invariant Relay.listen.calls.size == Translator.advance.calls.size
-    invariant Supervisor.must_decide.calls.size == Translator.advance.calls.size
-    invariant Translator.hear.calls.size == count_lines()
-    invariant Inbox.take_all.calls.size
-      == Supervisor.must_decide.calls.count(call => call.result == true)
-    invariant @translator.ledger.size() == (old @translator).ledger.size() + count_taken()
-
     @wait(service, relay, edit signals)
-
-    // A timeout goes by this time. If the wrapper is suspended further down, a later reading could
-    // be past the timeout while a line that came in time is still unread.
-    known_until = @now()
-
-    // Everything that has happened is taken in before a held signal is released. Signals come last,
-    // so that a stop which was sent before the ready phrase still cancels a held reload.
-    must_decide = @must_decide(edit signals)
-    @hear_all(relay.listen(is_urgent: must_decide))
-    service.check_all_gone()
-
-    // Otherwise the output may not have been read, so one that has just come waits for a round.
-    if must_decide {
-      arrived = signals.take_all()
-      @look_for_end(edit service, is_about_to_act: true)
-      @receive_all(arrived)
-      @translator.time_out(known_until, @now(), is_behind: relay.is_behind())
-    }
-
-    // The time is read first, so that a service is only killed if it was still running by then.
-    now = @now()
-    @look_for_end(edit service, is_about_to_act: @translator.may_act(now))
-    @translator.advance(now, is_behind: relay.is_behind(), unfinished: relay.unfinished())
+    @run_round(edit service, edit relay, edit signals)
   }
+}
+
+// Everything that has happened is taken in before a held signal is released. Signals come last, so
+// that a stop which was sent before the ready phrase still cancels a held reload.
+fn Supervisor.run_round(edit self, edit service: Process, edit relay: Relay, edit signals: Inbox) {
+  // The lines are heard just as they were read, and in that order.
+  claim never uses Translator.hear except [Supervisor.hear_all]
+  claim before Supervisor.hear_all(_, lines) {
+    last Relay.listen returned answer and answer == lines
+  }
+
+  // The lines come first, then the signals, then the timeout, and then one `advance`.
+  claim before Inbox.take_all {
+    has_heard_lines() and last Relay.listen(_, is_urgent) returned _ and is_urgent
+  }
+
+  claim before Translator.time_out {
+    has_heard_lines() and has_taken_signals() and Inbox.take_all called
+  }
+
+  claim before Relay.unfinished { has_heard_lines() }
+  claim before Translator.advance {
+    has_heard_lines()
+      and has_taken_signals()
+      and Translator.time_out.calls.size == Inbox.take_all.calls.size
+  }
+
+  // No round skips or repeats any of that.
+  claim Relay.listen.calls.size == 1 and Supervisor.hear_all.calls.size == 1
+  claim has_taken_signals() and Translator.advance.calls.size == 1
+  claim @translator.ledger.size() == (old @translator).ledger.size() + count_taken()
+
+  // A timeout goes by this time. If the wrapper is suspended further down, a later reading could be
+  // past the timeout while a line that came in time is still unread.
+  claim before Translator.time_out(_, time) {
+    any Supervisor.now returned earlier { time == earlier }
+  }
+
+  known_until = @now()
+
+  must_decide = @must_decide(edit signals)
+  @hear_all(relay.listen(is_urgent: must_decide))
+  service.check_all_gone()
+
+  // Otherwise the output may not have been read, so a signal that has just come waits for a round.
+  if must_decide { @decide(edit service, relay, edit signals, known_until) }
+  @act(edit service, relay)
+}
+
+// Whether this round has read the output, and heard every line of it, and has yet to act.
+spec fn has_heard_lines() -> Bool {
+  Relay.listen.calls.size == 1
+    and last Relay.listen returned lines
+    and Translator.hear.calls.size == lines.size
+    and Translator.advance never called
+}
+
+// Whether this round has asked if there's anything to decide, and taken the signals if there is.
+spec fn has_taken_signals() -> Bool {
+  Supervisor.must_decide.calls.size == 1
+    and Inbox.take_all.calls.size == if Supervisor.must_decide returned true { 1 } else { 0 }
+}
+
+// Takes in the signals that have arrived, and then gives the timeout its turn.
+fn Supervisor.decide(
+  edit self,
+  edit service: Process,
+  relay: Relay,
+  edit signals: Inbox,
+  known_until: Duration,
+) {
+  claim before Translator.time_out(_, _, now, is_behind) { is_up_to_date(now, is_behind) }
+
+  arrived = signals.take_all()
+  @look_for_end(edit service, is_about_to_act: true)
+  @receive_all(arrived)
+  @translator.time_out(known_until, @now(), is_behind: relay.is_behind())
+}
+
+// Releases what's held, or kills the service, if that's due.
+fn Supervisor.act(edit self, edit service: Process, relay: Relay) {
+  claim before Translator.advance(_, now, is_behind, unfinished) {
+    is_up_to_date(now, is_behind) and last Relay.unfinished returned answer and answer == unfinished
+  }
+
+  // The time is read first, so that a service is only killed if it was still running by then.
+  now = @now()
+  @look_for_end(edit service, is_about_to_act: @translator.may_act(now))
+  @translator.advance(now, is_behind: relay.is_behind(), unfinished: relay.unfinished())
+}
+
+// Whether these are the latest answers of the clock and the relay.
+spec fn is_up_to_date(now: Duration, is_behind: Bool) -> Bool {
+  (last Supervisor.now returned time and now == time)
+    and (last Relay.is_behind returned answer and answer == is_behind)
 }
 
 // Tells the translator if the service has ended. It's only worth asking the system about the
@@ -185,8 +196,6 @@ spec fn has_seen_end() -> Bool {
   (any Process.collect_exit returned exit { exit is not none })
     or Process.has_own_process_ended returned true
 }
-
-spec fn count_lines() -> Int { Relay.listen.calls.sum(call => call.result?.size else 0) }
 
 spec fn count_taken() -> Int { Inbox.take_all.calls.sum(call => call.result?.size else 0) }
 

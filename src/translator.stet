@@ -276,8 +276,6 @@ fn Translator.enter(edit self, state: State, now: Duration, by_timeout: Bool = f
 // Takes in a line of output. This releases nothing, since the next line may already say that it's
 // no longer safe.
 pub fn Translator.hear(edit self, line: [Found], now: Duration) {
-  require line.all(found => found.index < @rules.phrases.size)
-
   claim identical(self, Translator { ..old self, state: @state, entered_at: @entered_at })
 
   // The state changes by the line's winning phrase, and stays if it has none. If that takes a ready
@@ -326,11 +324,11 @@ pub fn Translator.hear(edit self, line: [Found], now: Duration) {
   // A service that says it's no longer ready only counts as ready if it then says so again.
   claim if old @state is :ready
       and @state is :ready
-      and line.any(found => @rules.phrases[found.index].from is :ready) {
+      and line.any(found => leads_out(@rules, :ready, found, 0)) {
     any left in line {
-      phrase = @rules.phrases[left.index]
-      phrase.from is :ready and any back in line {
-        @rules.phrases[back.index].to is :ready and back.start >= left.start + phrase.text.size
+      leads_out(@rules, :ready, left, 0) and any back in line {
+        @rules.phrases.get(back.index)?.to is some(:ready)
+          and back.start >= left.start + @rules.phrases[left.index].text.size
       }
     }
   }
