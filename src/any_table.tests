@@ -1,6 +1,7 @@
 // Compares the check and the translator with a plain reading of README.md and NOTES.md, for tables
 // of any shape. The model uses none of their logic, so don't have it call theirs.
 import random
+import ./fake_service { FakeService }
 import ./ledger { DropReason, Effect, Firing, Outcome }
 import ./phrases { Scanner }
 import ./signal_table { Action, Delivery, Draft, Phrase, Remedy, Row, State, Timeout }
@@ -266,17 +267,6 @@ fn Model.release(edit self) {
   if @has_waited(stop_limit) and not @has_ended { @is_killed = true }
 }
 
-type Recorder { got: List<Signal> = [], kills: Int = 0, refuses: Bool = false }
-
-Recorder is Service {
-  fn signal(edit self, kind: Signal) -> Bool {
-    if not @refuses { @got.push(kind) }
-    not @refuses
-  }
-
-  fn kill(edit self) { @kills += 1 }
-}
-
 // Ends a round as the real loop does.
 fn act(edit wrapper: Translator, model: Model) {
   wrapper.time_out(model.now, model.now, model.is_behind)
@@ -290,9 +280,9 @@ fn play(seed: Int) -> Translator {
   timeouts = random_timeouts(edit rng)
   var wrapper = Translator.new(Draft { ..draft_with(rows), timeouts }.checked())
   var model = Model { rows, timeouts }
-  var recorder = Recorder {}, scanner = Scanner.new(changes.map(wording))
+  var service = FakeService {}, scanner = Scanner.new(changes.map(wording))
 
-  with Service = edit recorder, StateQueue = PendingUpdates.new() {
+  with Service = edit service, StateQueue = PendingUpdates.new() {
     var reported = List<Update>()
     for _ in 0..60 {
       match rng.below(100) {

@@ -1,3 +1,4 @@
+import ./fake_service { FakeService }
 import ./state_queue { PendingUpdates }
 import ./table_file
 
@@ -7,17 +8,6 @@ const example: Str = embed "../example/old-service.table"
 const accepting = Found { index: 0, start: 0 }
 const loaded = Found { index: 1, start: 30 }
 const shutting_down = Found { index: 2, start: 60 }
-
-type FakeService { got: List<Signal> = [], kills: Int = 0, refuses: Bool = false }
-
-FakeService is Service {
-  fn signal(edit self, kind: Signal) -> Bool {
-    if not @refuses { @got.push(kind) }
-    not @refuses
-  }
-
-  fn kill(edit self) { @kills += 1 }
-}
 
 with Service = FakeService {}, StateQueue = PendingUpdates.new()
 
