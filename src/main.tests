@@ -1,79 +1,68 @@
-// These tests run the real main on a simulated machine. The scripts in test/ use real processes.
-import exec { Script, ScriptStep }
+// Runs the real main on a simulated machine, for its commands, its limits and its log.
+import exec { ScriptStep }
 import random
-import sim
 import tasks
-import unix { SignalKind }
-import server/scenarios {
-  CommandResult, HostProcess, main_host, read_file, run_command, start_command,
+import server/scenarios { CommandResult, HostProcess, main_host, read_file, run_command }
+import ./signals { Signal }
+import ./simulation {
+  Run, accepting, example, example_with_limits, hangs, loaded, log_in, start, with_table,
 }
-
-const example: Str = embed "../example/old-service.table"
 
 with scenarios
 
-fn with_tables(scene: fn()) {
-  gappy = example.replace("\nINT", "\n#INT").replace("reloading ->", "#")
-  scenarios.run(
-    main,
-    autostart: false,
-    files: [("good", example.bytes), ("gappy", gappy.bytes)],
-    scene,
-  )
-}
+const gappy: Text = example.replace("\nINT", "\n#INT").replace("reloading ->", "#")
 
 test "check passes a complete table, and lists the gaps in another" {
-  with_tables(() => {
-    expect run_command("check good") == CommandResult { stdout: "good: no gaps\n" }
-    expect run_command("check gappy") == CommandResult {
-      exit_code: 2,
-      stderr: "sigtrans: gappy: INT needs a row\n"
-        + "sigtrans: gappy: no phrase leads from reloading to ready\n",
-    }
-
+  with_table(example, () => {
+    expect run_command("check rules") == CommandResult { stdout: "rules: no gaps\n" }
     expect run_command("check absent")
       == CommandResult { exit_code: 2, stderr: "sigtrans: \"absent\": no such file or folder\n" }
+  })
+
+  with_table(gappy, () => {
+    expect run_command("check rules") == CommandResult {
+      exit_code: 2,
+      stderr: "sigtrans: rules: INT needs a row\n"
+        + "sigtrans: rules: no phrase leads from reloading to ready\n",
+    }
   })
 }
 
 // The service is ready after 3 s, says that it has reloaded after 6 s, and exits after a minute.
+// This returns 1 s into that.
 fn start_service(ready_after: Duration = 3s, options: Str = "") -> HostProcess {
   steps: List<ScriptStep> = [
     :sleep(ready_after),
-    :stdout("accepting connections\n"),
+    accepting,
     :sleep(3s),
     :stderr("configuration loaded\n"),
     :sleep(1m),
   ]
-  Exec.register("service", Script { steps, code: 7, ignores_signals: true })
-  wrapper = start_command("run --table good {options} service --port 80")
-  _ = tasks.sleep(1s)
-  wrapper
+  run = start(steps, code: 7, command: "{options} service --port 80")
+  run.wait_until(1s)
+  run.wrapper
 }
 
-fn send(wrapper: HostProcess, incoming: [SignalKind]) {
+fn send(wrapper: HostProcess, incoming: [Signal]) {
   for signal in incoming {
     wrapper.signal(signal)
     _ = tasks.sleep(100ms)
   }
 }
 
-// Returns the closing log's lines after its heading, without their times.
-fn account(log: Str) -> List<Text> {
-  log.lines().filter_map(line => line.strip_prefix("sigtrans: "))[1..].map(line => {
-    line.words().filter(word => word != "at" and not word.has('.')).join(" ")
-  })
+fn without_times(lines: [Text]) -> List<Text> {
+  lines.map(line => line.words().filter(word => word != "at" and not word.has('.')).join(" "))
 }
 
 test "reloads during startup become one, and the service's output and code pass through" {
-  with_tables(() => {
+  with_table(example, () => {
     wrapper = start_service()
     send(wrapper, [:hup, :hup, :quit, :hup])
     expect wrapper.wait_for_exit(2m) == 7
     expect Exec.calls == [["service", "--port", "80"]] and Exec.signals == [:hup]
     expect wrapper.stdout() == "accepting connections\n"
     expect wrapper.stderr().starts_with("configuration loaded\n")
-    expect account(wrapper.stderr()) == [
+    expect without_times(log_in(wrapper.stderr())) == [
       "#1 HUP while starting: delivered as HUP",
       "#2 HUP while starting: merged into #1",
       "#3 QUIT while starting: dropped because it isn't in the table",
@@ -85,13 +74,13 @@ test "reloads during startup become one, and the service's output and code pass 
 }
 
 test "a service that never gets ready is told to stop, and then killed" {
-  with_tables(() => {
+  with_table(example, () => {
     wrapper = start_service(ready_after: 1h)
     send(wrapper, [:hup, :term])
     expect wrapper.wait_for_exit(4.5s) is none and Exec.signals == []
     expect wrapper.wait_for_exit(5s) is none and Exec.signals == [:winch]
     expect wrapper.wait_for_exit(1s) == 137
-    expect account(wrapper.stderr()) == [
+    expect without_times(log_in(wrapper.stderr())) == [
       "#1 HUP while starting: dropped because a stop request canceled it",
       "#2 TERM while starting: delivered as WINCH",
       "2 received: 1 delivered, 0 merged, 1 dropped",
@@ -101,46 +90,33 @@ test "a service that never gets ready is told to stop, and then killed" {
   })
 }
 
-// Runs a service that ignores its stop, with these limits.
-fn with_limits(wait: Duration, limit: Duration, steps: List<ScriptStep>, scene: fn(HostProcess)) {
-  sim.set_max_delay(0ms)
-  rules = example
-    .replace("stop-wait  5s", "stop-wait {wait.ms()}ms")
-    .replace("stop-limit 10s", "stop-limit {limit.ms()}ms")
-  scenarios.run(main, autostart: false, files: [("rules", rules.bytes)], () => {
-    Exec.register("service", Script { steps: steps + [:sleep(forever)], ignores_signals: true })
-    wrapper = start_command("run --table rules service")
-    _ = tasks.sleep(1s)
-    scene(wrapper)
-  })
-}
-
 // Expects the service to get this signal at that time, to within a millisecond.
-fn expect_signal_at(time: MonotonicTime, signal: SignalKind) {
-  _ = tasks.sleep(time - 1ms - Clock.monotonic())
+fn expect_signal_at(run: Run, time: Duration, signal: Signal) {
+  run.wait_until(time - 1ms)
   expect not Exec.signals.has(signal)
-  _ = tasks.sleep(2ms)
+  run.wait_until(time + 1ms)
   expect Exec.signals.last() == signal
 }
 
 test "short and long limits are kept, with nothing else to wake the wrapper" {
   (wait, limit) = each((200ms, 500ms), (1h, 2h))
-  with_limits(wait, limit, [], wrapper => {
-    asked_at = Clock.monotonic()
-    wrapper.signal(:term)
-    expect_signal_at(asked_at + wait, :winch)
-    expect_signal_at(asked_at + limit, :kill)
-    expect wrapper.wait_for_exit(1ms) == 137 and Exec.signals == [:winch, :kill]
+  with_table(example_with_limits(wait, limit), is_punctual: true, () => {
+    run = start([hangs])
+    run.send_at(1s, :term)
+    expect_signal_at(run, 1s + wait, :winch)
+    expect_signal_at(run, 1s + limit, :kill)
+    expect run.wrapper.wait_for_exit(1ms) == 137 and Exec.signals == [:winch, :kill]
   })
 }
 
 test "the wrapper leaves 2 s after the stop limit, even if the kill has no effect" {
-  with_limits(200ms, 500ms, [], wrapper => {
-    wrapper.signal(:term)
-    _ = tasks.sleep(400ms)
+  with_table(example_with_limits(200ms, 500ms), is_punctual: true, () => {
+    run = start([hangs])
+    run.send_at(1s, :term)
+    run.wait_until(1.4s)
     Exec.signal.answer_next(:done)
-    expect wrapper.wait_for_exit(2099ms) is none and wrapper.wait_for_exit(2ms) == 137
-    expect wrapper.stderr().contains("wasn't seen to end")
+    expect run.wrapper.wait_for_exit(2099ms) is none and run.wrapper.wait_for_exit(2ms) == 137
+    expect run.wrapper.stderr().contains("wasn't seen to end")
   })
 }
 
@@ -158,26 +134,27 @@ test "a stop keeps limits of any length, whatever wakes the wrapper meanwhile" (
   outputs: List<Text> = ["", "working\n", "accepting connections... ", "x".repeat(100_000)]
   output = outputs[rng.below(outputs.size)]
   printed_at = 1s + (if rng.below(2) == 0 { wait } else { limit }) - 2ms
-  with_limits(wait, limit, [:sleep(printed_at), :stdout(output)], wrapper => {
-    asked_at = Clock.monotonic()
-    wrapper.signal(:term)
-    _ = tasks.sleep(wait - 3ms)
-    if rng.below(2) == 0 { wrapper.signal([SignalKind.term, :hup, :quit][rng.below(3)]) }
-    expect_signal_at(asked_at + wait, :winch)
-    expect_signal_at(asked_at + limit, :kill)
-    expect wrapper.wait_for_exit(1ms) == 137 and Exec.signals == [:winch, :kill]
+  with_table(example_with_limits(wait, limit), is_punctual: true, () => {
+    run = start([:sleep(printed_at), :stdout(output), hangs])
+    run.send_at(1s, :term)
+    if rng.below(2) == 0 {
+      run.send_at(1s + wait - 3ms, [Signal.term, :hup, :quit][rng.below(3)])
+    }
+
+    expect_signal_at(run, 1s + wait, :winch)
+    expect_signal_at(run, 1s + limit, :kill)
+    expect run.wrapper.wait_for_exit(1ms) == 137 and Exec.signals == [:winch, :kill]
   })
 }
 
 test "a table with a gap starts nothing" {
-  with_tables(() => {
-    expect run_command("run --table gappy service").exit_code == 2 and Exec.calls == []
+  with_table(gappy, () => {
+    expect run_command("run --table rules service").exit_code == 2 and Exec.calls == []
   })
 }
 
-fn with_line_7(line: Str, scene: fn()) {
-  rules = example.replace(`starting  -> ready    "accepting connections"`, line)
-  scenarios.run(main, autostart: false, files: [("rules", rules.bytes)], scene)
+fn example_with_line_7(line: Str) -> Text {
+  example.replace(`starting  -> ready    "accepting connections"`, line)
 }
 
 test "anything after a phrase is refused, with how to write a quote" {
@@ -187,7 +164,7 @@ test "anything after a phrase is refused, with how to write a quote" {
     `starting -> ready "state "up" now"`,
     `starting -> ready "accepting connections"  # as of v2`,
   )
-  with_line_7(line, () => {
+  with_table(example_with_line_7(line), () => {
     expect run_command(each("check rules", "run --table rules service")) == CommandResult {
       exit_code: 2,
       stderr: "sigtrans: rules: line 7: nothing may follow a phrase, not even a comment. "
@@ -205,23 +182,21 @@ test "two quotes in a phrase stand for one, and a backslash or a # is ordinary t
     (`starting -> ready """msg"":""up"""`, `{"msg":"up"}`, "ready"),
     (`starting -> ready "worker #1 in C:\"`, `worker #1 in C:\app`, "ready"),
   )
-  with_line_7(line, () => {
+  with_table(example_with_line_7(line), () => {
     expect run_command("check rules").exit_code == 0
-    Exec.register("service", Script { steps: [:stdout("{printed}\n"), :sleep(2s)] })
-    wrapper = start_command("run --table rules service")
-    _ = tasks.sleep(1s)
-    send(wrapper, [:quit])
-    expect wrapper.wait_for_exit(2s) == 0
-    expect account(wrapper.stderr())[0].starts_with("#1 QUIT while {state}:")
+    run = start([:stdout("{printed}\n"), :sleep(2s)])
+    run.send_at(1s, :quit)
+    expect run.wrapper.wait_for_exit(2s) == 0 and Exec.signals == []
+    expect without_times(log_in(run.wrapper.stderr()))[0].starts_with("#1 QUIT while {state}:")
   })
 }
 
 test "a missing service still gets a closing log" {
-  with_tables(() => {
+  with_table(example, () => {
     Exec.only_scripts = true
-    result = run_command("run --table good absent")
+    result = run_command("run --table rules absent")
     expect result.exit_code == 127
-    expect account(result.stderr) == [
+    expect log_in(result.stderr) == [
       "0 received: 0 delivered, 0 merged, 0 dropped",
       "the service couldn't be started: no such file or folder",
     ]
@@ -229,7 +204,7 @@ test "a missing service still gets a closing log" {
 }
 
 test "each run adds its log to the file, and leaves standard error to the service" {
-  with_tables(() => {
+  with_table(example, () => {
     for _ in 0..2 {
       wrapper = start_service(options: "--log account")
       send(wrapper, [:quit])
@@ -241,15 +216,16 @@ test "each run adds its log to the file, and leaves standard error to the servic
 }
 
 test "a log that can't be used is refused before the service starts" {
-  with_tables(() => {
-    expect run_command("run --table good --log {each("good", "absent/account")} service").exit_code
-      == 2
-    expect Exec.calls == [] and read_file("good") == example
+  with_table(example, () => {
+    expect run_command(
+      "run --table rules --log {each("rules", "absent/account")} service"
+    ).exit_code == 2
+    expect Exec.calls == [] and read_file("rules") == example
   })
 }
 
 test "a log that can't be saved in the end goes to standard error" {
-  with_tables(() => {
+  with_table(example, () => {
     wrapper = start_service(options: "--log account")
     send(wrapper, [:quit])
     main_host().edit_disk(disk => { disk.free_bytes = 0 })
@@ -259,15 +235,15 @@ test "a log that can't be saved in the end goes to standard error" {
 
 // Both relays and the loop are busy at once, and the simulation tries them in many orders.
 test "phrases on both streams race with signals, and each signal is still accounted for" {
-  with_tables(() => {
-    var steps: List<ScriptStep> = [:sleep(1s), :stdout("accepting connections\n")]
+  with_table(example, () => {
+    var steps: List<ScriptStep> = [:sleep(1s), accepting]
     for _ in 0..3 {
-      steps += [:stderr("configuration loaded\n"), :stdout("configuration loaded\n"), :sleep(100ms)]
+      steps += [:stderr("configuration loaded\n"), loaded, :sleep(100ms)]
     }
 
-    Exec.register("service", Script { steps: steps + [:sleep(1h)], ignores_signals: true })
-    wrapper = start_command("run --table good service")
-    _ = tasks.sleep(900ms)
+    run = start(steps + [hangs])
+    run.wait_until(900ms)
+    wrapper = run.wrapper
     simulate(only: [], () => {
       _ = tasks.all(
         () => send(wrapper, [:hup, :hup, :hup]),
@@ -276,7 +252,7 @@ test "phrases on both streams race with signals, and each signal is still accoun
       expect wrapper.wait_for_exit(1m) == 137
     })
 
-    lines = account(wrapper.stderr())
+    lines = log_in(wrapper.stderr())
     expect lines.count(line => line.starts_with("#")) == 6
     expect lines.count(line => line.contains("delivered as")) + 1 == Exec.signals.size
     expect Exec.signals.last_items(2) == [:winch, :kill]

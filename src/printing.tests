@@ -1,73 +1,49 @@
 // Runs the real main on a simulated machine, in front of a service that prints its lines in pieces.
-import exec { Script, ScriptStep }
+import exec { ScriptStep }
 import random
-import sim
-import tasks
-import server/scenarios { start_command }
-import ./main
+import server/scenarios
 import ./outlet { Stream }
 import ./signal_table { Phrase, State }
 import ./signals { Signal }
+import ./simulation { Pace, Played, Timeline, example, play }
 
 with scenarios
 
-const example: Str = embed "../example/old-service.table"
 const old_service: Text = "{example}\nready -> reloading \"rereading\"\n"
 
 type Step = prints(Stream, Text) | is_sent(Signal)
 
-// `got` has the signals that the service got in each step, and `outcomes` those in the closing log.
-data Played { got: List<List<Signal>>, outcomes: List<Text> }
-
 const step_time = 10ms
 
-fn script_for(steps: [Step]) -> Script {
-  var script = Script { ignores_signals: true }
-  for step in steps {
-    script.steps.push(:sleep(step_time))
+// Plays one of these steps at each tick. The service exits at the next, which `got` leaves out.
+fn play_steps(rules: Str, steps: [Step]) -> Played {
+  var script = List<ScriptStep>(), sent: Timeline = []
+  for at, step in steps {
+    script.push(:sleep(step_time))
     match step {
-      :prints(:output, text) => script.steps.push(:stdout(text))
-      :prints(:error, text) => script.steps.push(:stderr(text))
-      :is_sent(_) => {}
+      :prints(:output, text) => script.push(:stdout(text))
+      :prints(:error, text) => script.push(:stderr(text))
+      :is_sent(signal) => sent.push((step_time * (at + 1), signal))
     }
   }
 
-  script.steps.push(:sleep(step_time))
-  script
-}
-
-// The service takes these steps from its start, and then exits.
-fn play(rules: Str, steps: [Step]) -> Played {
-  sim.set_max_delay(0ms)
-  var played = Played { got: [], outcomes: [] }
-  scenarios.run(main.main, autostart: false, files: [("rules", rules.bytes)], () => {
-    Exec.register("service", script_for(steps))
-    wrapper = start_command("run --table rules service")
-    _ = tasks.sleep(step_time / 2)
-    for step in steps {
-      earlier = Exec.signals.size
-      _ = tasks.sleep(step_time / 2)
-      if step is :is_sent(signal) { wrapper.signal(signal) }
-      _ = tasks.sleep(step_time / 2)
-      played.got.push(copy Exec.signals[earlier..])
-    }
-
-    expect wrapper.wait_for_exit(1s) == 0
-    played.outcomes = wrapper.stderr().lines().filter_map(outcome_in)
-  })
-
-  played
-}
-
-// Leaves out the time of a delivery.
-fn outcome_in(line: Str) -> Text? {
-  outcome = try (try line.strip_prefix("sigtrans: #")).cut_text(": ").1
-  outcome.cut_text(" at ").0
+  pace = Pace { tick: step_time, ticks: steps.size + 1, slack: step_time / 2 }
+  played = play(pace, rules, script + [:sleep(step_time)], sent)
+  expect played.exit_code == 0
+  Played { ..played, got: played.got[..steps.size] }
 }
 
 fn play_when_ready(rules: Str, steps: List<Step>) -> Played {
-  played = play(rules, [says("accepting connections\n")] + steps)
+  played = play_steps(rules, [says("accepting connections\n")] + steps)
   Played { ..played, got: played.got[1..] }
+}
+
+// What became of each signal, without the time of a delivery.
+fn Played.outcomes(self) -> List<Text> {
+  @log.filter_map(line => {
+    outcome = try (try line.strip_prefix("#")).cut_text(": ").1
+    copy outcome.cut_text(" at ").0
+  })
 }
 
 fn says(text: Str) -> Step { :prints(:output, text) }
@@ -82,25 +58,23 @@ test "reloads wait for an unfinished line that says the service is reloading" {
     hup,
     :prints(stream, "done\nconfiguration loaded\n"),
   ]
-  expect play_when_ready(old_service, steps)
-    == Played { got: [[], [], [], [:hup]], outcomes: ["delivered as HUP", "merged into #1"] }
+  played = play_when_ready(old_service, steps)
+  expect played.got == [[], [], [], [:hup]]
+  expect played.outcomes() == ["delivered as HUP", "merged into #1"]
 }
 
 test "a reload that waits for an unfinished line is dropped if the service began to stop" {
-  expect play_when_ready(old_service, [says("shutting down... "), hup, says("\n")])
-    == Played { got: [[], [], []], outcomes: ["dropped because the service began to stop"] }
+  played = play_when_ready(old_service, [says("shutting down... "), hup, says("\n")])
+  expect played.got == [[], [], []]
+  expect played.outcomes() == ["dropped because the service began to stop"]
 }
 
 test "an unfinished line holds up no other signal, and a stop cancels the reload" {
   steps: List<Step> = [says("rereading... "), hup, :is_sent(:usr1), :is_sent(:term)]
-  expect play_when_ready(old_service, steps) == Played {
-    got: [[], [], [:usr2], [:winch]],
-    outcomes: [
-      "dropped because a stop request canceled it",
-      "delivered as USR2",
-      "delivered as WINCH",
-    ],
-  }
+  played = play_when_ready(old_service, steps)
+  expect played.got == [[], [], [:usr2], [:winch]]
+  expect played.outcomes()
+    == ["dropped because a stop request canceled it", "delivered as USR2", "delivered as WINCH"]
 }
 
 test "a reload doesn't wait for an unfinished line that neither leaves ready nor ends a reload" {
@@ -118,10 +92,10 @@ test "text that was printed before a reload doesn't end it" {
     :prints(stream, "\n"),
     hup,
   ]
-  expect play_when_ready(example, steps) == Played {
-    got: [[], [], [], [:hup], []],
-    outcomes: ["delivered as HUP", "merged into #1", "dropped because the service wasn't running"],
-  }
+  played = play_when_ready(example, steps)
+  expect played.got == [[], [], [], [:hup], []]
+  expect played.outcomes()
+    == ["delivered as HUP", "merged into #1", "dropped because the service wasn't running"]
 }
 
 test "a reload that ends on the line that began it is heard to end" {
@@ -150,8 +124,8 @@ test "a phrase inside the winning one doesn't end the reload, but one after it d
 
 test "every line of a write that takes several reads is heard, in order" {
   burst = "accepting connections\n" + "{"x".repeat(99)}\n".repeat(1000)
-  expect play(old_service, [hup, says(burst + "rereading\n")]).got == [[], []]
-  expect play(old_service, [hup, says(burst)]).got == [[], [:hup]]
+  expect play_steps(old_service, [hup, says(burst + "rereading\n")]).got == [[], []]
+  expect play_steps(old_service, [hup, says(burst)]).got == [[], [:hup]]
 }
 
 // What follows compares drawn runs with a plain reading of README.md. The model keeps each line
@@ -279,7 +253,7 @@ fn Model.release(edit self) -> List<Signal> {
 test "each signal is sent just when it's safe, wherever the output is cut" (seed: Int) {
   var rng = random.new(seed), model = Model {}
   steps = draw_steps(edit rng)
-  got = play(drawn_table(), steps).got
+  got = play_steps(drawn_table(), steps).got
   for at, step in steps { expect (at, got[at]) == (at, model.follow(step)) }
 }
 
@@ -294,6 +268,6 @@ test "timeouts release just the signals that they should, wherever the output is
   }
 
   steps = draw_steps(edit rng)
-  got = play(rules, steps).got
+  got = play_steps(rules, steps).got
   for at, step in steps { expect (at, got[at]) == (at, model.follow(step)) }
 }

@@ -1,50 +1,13 @@
 // Runs the real main with `--states` on a simulated machine. test/states.py has the cases that need
 // real pipes, terminals and locks.
-import exec { Script, ScriptStep }
-import sim
+import exec { ScriptStep }
 import tasks
-import server/scenarios { HostProcess, main_host, read_file, run_command, start_command }
-import ./main
-import ./signals { Signal }
+import server/scenarios { main_host, read_file, run_command }
+import ./simulation { accepting, example, hangs, loaded, log_in, shutting_down, start, with_table }
 
 with scenarios
 
-const example: Str = embed "../example/old-service.table"
-
-const accepting: ScriptStep = :stdout("accepting connections\n")
-const loaded: ScriptStep = :stdout("configuration loaded\n")
-const hangs: ScriptStep = :sleep(1h)
-
-// The table is the example's, with these lines added.
-fn with_table(lines: Str, scene: fn()) {
-  sim.set_max_delay(0ms)
-  scenarios.run(main.main, autostart: false, files: [("rules", (example + lines).bytes)], scene)
-}
-
-type Run { wrapper: HostProcess, began: MonotonicTime }
-
-fn start(steps: List<ScriptStep>, options: Str = "--states states") -> Run {
-  Exec.signals.clear()
-  Exec.register("service", Script { steps, ignores_signals: true })
-  earlier = Exec.calls.size
-  wrapper = start_command("run --table rules {options} service")
-
-  // Checking a file takes the simulated disk a few milliseconds, and times count from after that.
-  loop {
-    for _ in 0..10 { _ = tasks.sleep(0s) }  // Lets the wrapper do all that it can at this tick.
-    if Exec.calls.size > earlier or wrapper.exit_code() is not none { break }
-    _ = tasks.sleep(1ms)
-  }
-
-  Run { wrapper, began: Clock.monotonic() }
-}
-
-fn Run.wait_until(self, time: Duration) { _ = tasks.sleep(@began + time - Clock.monotonic()) }
-
-fn Run.send_at(self, time: Duration, signal: Signal) {
-  @wait_until(time)
-  @wrapper.signal(signal)
-}
+const reporting = "--states states service"
 
 // The file's lines, without the wrapper's name.
 fn states() -> List<Text> {
@@ -63,7 +26,8 @@ const six_lines: List<Text> = [
 
 // Two reloads are held and merged, and then the service is stopped. Returns its standard error.
 fn reload_and_stop(options: Str, midway: fn()) -> Text {
-  run = start([:sleep(1s), accepting, :sleep(1s), loaded, :sleep(1.01s)], options)
+  steps: List<ScriptStep> = [:sleep(1s), accepting, :sleep(1s), loaded, :sleep(1.01s)]
+  run = start(steps, command: "{options} service")
   run.send_at(500ms, :hup)
   run.send_at(700ms, :hup)
   run.wait_until(1.5s)
@@ -73,31 +37,27 @@ fn reload_and_stop(options: Str, midway: fn()) -> Text {
   run.wrapper.stderr()
 }
 
-// The closing log, after its heading.
-fn account(log: Str) -> List<Text> {
-  log.lines().filter_map(line => line.strip_prefix("sigtrans: "))[1..].map(line => copy line)
-}
-
 test "each state is in the file as soon as it's entered, and the log is as without the option" {
-  with_table("", () => {
+  with_table(example, is_punctual: true, () => {
     log = reload_and_stop("--states states", () => expect states() == six_lines[..3])
     expect states() == six_lines
-    expect account(log) == account(reload_and_stop("", () => {}))
+    expect log_in(log) == log_in(reload_and_stop("", () => {}))
   })
 }
 
 test "a closing log in the same file follows the states" {
-  with_table("", () => {
+  with_table(example, is_punctual: true, () => {
     expect reload_and_stop("--states states --log states", () => {}) == ""
     expect states()[..6] == six_lines and states()[6].starts_with("closing log")
-    expect states()[7..] == account(reload_and_stop("", () => {}))
+    expect states()[7..] == log_in(reload_and_stop("", () => {}))
   })
 }
 
 test "a state is reported however brief it is" {
-  with_table("ready -> reloading \"rereading\"", () => {
+  with_table(example + "ready -> reloading \"rereading\"", is_punctual: true, () => {
     printed = "accepting connections\nrereading... configuration loaded\n"
-    expect start([:sleep(500ms), :stdout(printed), :sleep(500ms)]).wrapper.wait_for_exit(2s) == 0
+    run = start([:sleep(500ms), :stdout(printed), :sleep(500ms)], command: reporting)
+    expect run.wrapper.wait_for_exit(2s) == 0
     expect states() == [
       "starting at 0.000s",
       "ready at 0.500s",
@@ -109,8 +69,9 @@ test "a state is reported however brief it is" {
 }
 
 test "only a state that a timeout led to directly says so" {
-  with_table("timeout starting 1s ready\ntimeout reloading 1s stop WINCH", () => {
-    run = start([:sleep(2.01s)])
+  rules = example + "timeout starting 1s ready\ntimeout reloading 1s stop WINCH"
+  with_table(rules, is_punctual: true, () => {
+    run = start([:sleep(2.01s)], command: reporting)
     run.send_at(500ms, :hup)
     expect run.wrapper.wait_for_exit(2s) == 124
     expect states() == [
@@ -124,8 +85,8 @@ test "only a state that a timeout led to directly says so" {
 }
 
 test "a timeout doesn't enter stopping again" {
-  with_table("timeout stopping 1s stop KILL", () => {
-    run = start([accepting, :sleep(500ms), :stdout("shutting down\n"), hangs])
+  with_table(example + "timeout stopping 1s stop KILL", is_punctual: true, () => {
+    run = start([accepting, :sleep(500ms), shutting_down, hangs], command: reporting)
     expect run.wrapper.wait_for_exit(2s) == 124
     expect states()
       == ["starting at 0.000s", "ready at 0.000s", "stopping at 0.500s", "ended at 1.500s"]
@@ -133,8 +94,8 @@ test "a timeout doesn't enter stopping again" {
 }
 
 test "neither stop limit is a timeout" {
-  with_table("", () => {
-    run = start([hangs])
+  with_table(example, is_punctual: true, () => {
+    run = start([hangs], command: reporting)
     run.send_at(1s, :term)
     expect run.wrapper.wait_for_exit(11s) == 137
     expect states() == ["starting at 0.000s", "stopping at 6.000s", "ended at 11.000s"]
@@ -142,7 +103,7 @@ test "neither stop limit is a timeout" {
 }
 
 test "each run of a missing service adds starting and ended" {
-  with_table("", () => {
+  with_table(example, is_punctual: true, () => {
     Exec.only_scripts = true
     for _ in 0..2 {
       expect run_command("run --table rules --states states absent").exit_code == 127
@@ -154,14 +115,14 @@ test "each run of a missing service adds starting and ended" {
 }
 
 test "a file that can't be used is refused before the service starts" {
-  with_table("", () => {
+  with_table(example, is_punctual: true, () => {
     result = run_command("run --table rules --states {each("rules", "absent/states")} service")
     expect result.exit_code == 2 and Exec.calls == [] and read_file("rules") == example
   })
 }
 
 test "after a line that can't be written there's no other, and the log says so" {
-  with_table("", () => {
+  with_table(example, is_punctual: true, () => {
     log = reload_and_stop("--states states", () => {
       main_host().edit_disk(disk => { disk.free_bytes = 0 })
       _ = tasks.sleep(1s)
@@ -169,14 +130,14 @@ test "after a line that can't be written there's no other, and the log says so" 
     })
 
     expect states() == six_lines[..3]
-    expect account(log).last_items(2)
+    expect log_in(log).last_items(2)
       == ["some states couldn't be reported", "the service exited with code 0"]
   })
 }
 
 // The loop and the writer share the lines, and the simulation tries them in many orders.
 test "whatever the disk does, the lines are right so far, and all there unless the log says not" {
-  with_table("ready -> reloading \"rereading\"", () => {
+  with_table(example + "ready -> reloading \"rereading\"", is_punctual: true, () => {
     var steps: List<ScriptStep> = [:sleep(1s), accepting]
     var expected: List<Text> = ["starting", "ready"]
     for _ in 0..3 {
@@ -184,7 +145,7 @@ test "whatever the disk does, the lines are right so far, and all there unless t
       expected += ["reloading", "ready"]
     }
 
-    run = start(steps + [:stdout("shutting down\n")])
+    run = start(steps + [shutting_down], command: reporting)
     expected += ["stopping", "ended"]
     run.wait_until(900ms)
     code = simulate(only: [:error, :disk_full, :slow], () => run.wrapper.wait_for_exit(1m))
