@@ -7,7 +7,7 @@ import shutil
 import signal
 import subprocess
 
-from harness import UNPRIVILEGED, read, run_tests, wait_until
+from harness import UNPRIVILEGED, read, run_tests, wait_until, write
 
 EXAMPLE = os.path.abspath(os.path.dirname(__file__) + "/../example/old-service.table")
 PROGRAM = os.environ["PROGRAM"]
@@ -25,11 +25,6 @@ def finish(*command, **options):
     pipes = dict.fromkeys(["stdout", "stderr"], subprocess.PIPE)
     done = subprocess.run(command, text=True, timeout=20, **{**pipes, **options})
     return done.returncode, done.stdout, done.stderr
-
-
-def write(name, text):
-    with open(name, "w") as file:
-        file.write(text)
 
 
 def test_the_service_gets_the_environment_without_the_variables_of_stet():

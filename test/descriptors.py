@@ -5,15 +5,14 @@ import itertools
 import re
 import subprocess
 
-from harness import TABLE, read, run_tests
+from harness import TABLE, read, run_tests, write
 
 LOG = ["closing", "0", "the"]
 
 
 def shell(script):
     """Runs a script in which `run` starts the wrapper. Returns the first word of each line of `file`."""
-    with open("table", "w") as table:
-        table.write(TABLE)
+    write("table", TABLE)
     command = ["bash", "-ec", 'run() { "$PROGRAM" run --table table "$@"; }\n' + script]
     subprocess.run(command, stdin=subprocess.DEVNULL, check=True, timeout=20)
     return [re.sub("^sigtrans: ", "", line).split()[0] for line in read("file").splitlines()]

@@ -7,7 +7,10 @@ import re
 import signal
 import time
 
-from harness import GRACE, SLACK, STOP, STOP_LIMIT, got, is_running, read, run_tests, wait_until, wrapper
+from harness import (
+    GRACE, SLACK, STOP, STOP_LIMIT, each_in_new_folder, got, is_running, read, resume, run_tests, states_in,
+    wait_for_mark, wait_until, wrapper,
+)
 
 LEFTOVERS = "processes that the service left behind were killed"
 
@@ -16,9 +19,9 @@ LEFTOVERS = "processes that the service left behind were killed"
 def with_slow_worker(code, **options):
     """Runs a service whose worker isn't gone until the block ends, because the runtime's process that
     kills leftovers is suspended. A worker with gigabytes of memory does the same for 0.2 s."""
-    code = "subprocess.Popen(['sleep', '60']); open('started', 'w').close()\n" + code
-    with wrapper(code, log=("--log", "log", "--states", "states"), **options) as process:
-        wait_until(lambda: os.path.exists("started"))
+    code = "subprocess.Popen(['sleep', '60']); mark('started')\n" + code
+    with wrapper(code, states="states", **options) as process:
+        wait_for_mark("started")
         killer = int(re.search(r"PPid:\s+(\d+)", read(f"/proc/{int(read('pid'))}/status"))[1])
         os.kill(killer, signal.SIGSTOP)
         try:
@@ -30,12 +33,8 @@ def with_slow_worker(code, **options):
 
 
 def let_it_exit():
-    open("go", "w").close()
+    resume()
     wait_until(lambda: not is_running(int(read("pid"))))
-
-
-def states():
-    return re.findall(r"sigtrans: (\w+) at", read("states"))
 
 
 def test_no_timeout_fires_after_the_exit():
@@ -50,7 +49,7 @@ def test_a_reload_after_the_exit_is_dropped():
         let_it_exit()
         process.send_signal(signal.SIGHUP)
         time.sleep(0.2)
-    assert process.returncode == 3 and states() == ["starting", "ready", "ended"]
+    assert process.returncode == 3 and states_in(read("states")) == ["starting", "ready", "ended"]
     assert "while ready: dropped because the service wasn't running" in read("log")
 
 
@@ -70,21 +69,19 @@ PATHS = {
 
 
 @contextlib.contextmanager
-def expect_nothing_more(name, state, **options):
+def expect_nothing_more(state, **options):
     """Whatever the block does, the run is accounted for as one that exited with 3 in that state."""
-    os.mkdir(name)
-    os.chdir(name)
     with with_slow_worker(f"pause(); print(*{PATHS[state]}, sep='\\n'); sys.exit(3)", **options) as process:
         yield process
     entered = {"starting": [], "ready": ["ready"]}.get(state, ["ready", state])
     is_true = not re.search("delivered as|timed out|limit ran out", read("log")) and LEFTOVERS in read("log")
-    assert is_true and process.returncode == 3 and states() == ["starting", *entered, "ended"], name
-    os.chdir("..")
+    assert is_true and process.returncode == 3, read("log")
+    assert states_in(read("states")) == ["starting", *entered, "ended"], read("states")
 
 
 def test_no_signal_reaches_a_service_that_exited_in_any_state():
-    for state in PATHS:
-        with expect_nothing_more(state, state) as process:
+    for state in each_in_new_folder(PATHS):
+        with expect_nothing_more(state) as process:
             let_it_exit()
             for kind in (signal.SIGHUP, signal.SIGRTMIN + 5, signal.SIGTERM, signal.SIGINT):
                 process.send_signal(kind)
@@ -93,16 +90,17 @@ def test_no_signal_reaches_a_service_that_exited_in_any_state():
 
 
 def test_no_timeout_fires_for_a_service_that_exited_in_any_state():
-    for state, remedy in [("starting", "ready"), ("reloading", "ready"), ("reloading", "stop KILL"), ("stopping", "stop KILL")]:
+    cases = [("starting", "ready"), ("reloading", "ready"), ("reloading", "stop KILL"), ("stopping", "stop KILL")]
+    for state, remedy in each_in_new_folder(cases):
         length = SLACK if state == "starting" else 1
-        with expect_nothing_more(f"{state} {remedy}", state, timeouts=f"timeout {state} {length}s {remedy}"):
+        with expect_nothing_more(state, timeouts=f"timeout {state} {length}s {remedy}"):
             let_it_exit()
             time.sleep(length + 0.2)
 
 
 def test_last_lines_are_heard_but_release_nothing_that_was_held():
-    for kind in (signal.SIGHUP, signal.SIGTERM):
-        with expect_nothing_more(kind.name, "ready") as process:
+    for kind in each_in_new_folder((signal.SIGHUP, signal.SIGTERM)):
+        with expect_nothing_more("ready") as process:
             process.send_signal(kind)
             time.sleep(0.1)
             process.send_signal(signal.SIGSTOP)  # so that the line and the exit are both there when it looks
@@ -112,7 +110,7 @@ def test_last_lines_are_heard_but_release_nothing_that_was_held():
 
 
 def test_a_held_stop_is_not_sent_after_the_exit():
-    with expect_nothing_more("held", "starting") as process:
+    with expect_nothing_more("starting") as process:
         process.terminate()
         let_it_exit()
         time.sleep(STOP_LIMIT + 0.2)

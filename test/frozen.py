@@ -10,8 +10,8 @@ import subprocess
 import time
 
 from harness import (
-    GRACE, SLACK, STOP_LIMIT, UNPRIVILEGED, journal, pipe, read, read_to_end, run_tests, terminal, wait_until,
-    wrapper,
+    GRACE, SLACK, STOP_LIMIT, UNPRIVILEGED, each_in_new_folder, journal, pipe, read, read_to_end, resume,
+    run_tests, stop_all, terminal, wait_until, wrapper,
 )
 
 # Prints without end, and obeys a stop even while it's held up.
@@ -46,17 +46,8 @@ def wait_until_held_up():
     time.sleep(0.5)
 
 
-def stop_all(processes, within):
-    """Returns the exit code for each key, or None for a wrapper that didn't leave in time."""
-    for process in processes.values():
-        process.terminate()
-    deadline = time.monotonic() + within + SLACK
-    wait_until(lambda: time.monotonic() > deadline or all(each.poll() for each in processes.values()))
-    return {key: process.poll() for key, process in processes.items()}
-
-
 def test_a_stop_is_delivered_while_the_terminal_is_frozen():
-    for places in (["stdout"], ["stdout", "stderr"]):
+    for places in each_in_new_folder((["stdout"], ["stdout", "stderr"])):
         _, stream = foreign(pty.openpty)
         with wrapper(FLOODS, through=UNPRIVILEGED, **dict.fromkeys(places, stream)) as process:
             wait_until_held_up()
@@ -64,7 +55,6 @@ def test_a_stop_is_delivered_while_the_terminal_is_frozen():
             assert process.wait(STOP_LIMIT + GRACE + SLACK) == 0
         asked, sent = re.search(r"#1 TERM at (\S+)s while ready: delivered as \S+ at (\S+)s", read("log")).groups()
         assert asked == sent and "couldn't be passed on" in read("log")
-        os.remove("log")
 
 
 def test_no_frozen_stream_holds_up_a_timeout_a_signal_a_limit_or_the_exit():
@@ -78,7 +68,8 @@ time.sleep(60)"""
                 log = f"{name} as {' and '.join(places)}"
                 processes[log] = running.enter_context(wrapper(
                     code,
-                    log=("--log", log, "--states", f"/dev/{places[-1]}"),
+                    log=log,
+                    states=f"/dev/{places[-1]}",
                     timeouts="timeout starting 1s ready",
                     through=UNPRIVILEGED,
                     **{"stderr": subprocess.DEVNULL, **dict.fromkeys(places, stream)},
@@ -96,7 +87,7 @@ def test_no_frozen_stream_for_the_log_holds_up_the_exit():
     code = "subprocess.Popen(['yes'], stdout=2); time.sleep(0.2); serve()"
     with contextlib.ExitStack() as running:
         processes = {
-            name: running.enter_context(wrapper(code, log=(), stderr=stream, through=UNPRIVILEGED))
+            name: running.enter_context(wrapper(code, log=None, stderr=stream, through=UNPRIVILEGED))
             for name, _, stream in every_stream()
         }
         time.sleep(1)
@@ -107,20 +98,18 @@ def test_no_frozen_stream_for_the_log_holds_up_the_exit():
 def test_a_pipe_that_freezes_while_another_program_writes_to_it_holds_up_no_stop():
     # The rival can take the room that the wrapper has just been told of. That's a race, so it's run often.
     with contextlib.ExitStack() as running:
-        processes = []
-        for _ in range(20):
+        processes = {}
+        for number in range(20):
             reader, stream = foreign(pipe)
-            processes.append(running.enter_context(wrapper(FLOODS, stdout=stream, through=UNPRIVILEGED)))
+            processes[number] = running.enter_context(wrapper(FLOODS, stdout=stream, through=UNPRIVILEGED))
             rival = running.enter_context(subprocess.Popen(["yes"], stdout=stream))
             running.callback(rival.kill)
             began = time.monotonic()
             while time.monotonic() - began < 0.1:
                 os.read(reader, 4096)
 
-        for process in processes:
-            process.terminate()
-        deadline = time.monotonic() + STOP_LIMIT + GRACE + SLACK
-        assert [process.wait(deadline - time.monotonic()) for process in processes] == [0] * 20
+        codes = stop_all(processes, within=STOP_LIMIT + GRACE)
+    assert set(codes.values()) == {0}, codes
 
 
 def test_a_foreign_stream_that_is_read_gets_the_output_the_states_and_the_log():
@@ -128,7 +117,7 @@ def test_a_foreign_stream_that_is_read_gets_the_output_the_states_and_the_log():
     for kind, blocks in itertools.product((pipe, terminal), (True, False)):
         reader, stream = foreign(kind)
         os.set_blocking(stream, blocks)
-        options = {"stdout": stream, "stderr": stream, "log": ("--states", "/dev/stdout")}
+        options = {"stdout": stream, "stderr": stream, "log": None, "states": "/dev/stdout"}
         with wrapper(code, through=UNPRIVILEGED, **options) as process:
             os.close(stream)
             seen = read_to_end(reader, pause=0.005).decode()
@@ -140,14 +129,12 @@ def test_a_foreign_stream_that_is_read_gets_the_output_the_states_and_the_log():
 
 def test_a_foreign_stream_that_closes_is_treated_as_any_other():
     for kind, exit_code in ((pipe, 0), (terminal, 101)):
-        for reader, stream in (kind(), foreign(kind)):
+        for reader, stream in each_in_new_folder((kind(), foreign(kind))):
             options = {"stdout": stream, "stderr": subprocess.DEVNULL}
             with wrapper("pause(); print('last words')", through=UNPRIVILEGED, **options) as process:
                 os.close(reader)
-                open("go", "w").close()
+                resume()
                 assert process.wait(20) == exit_code and "couldn't be passed on" in read("log"), kind
-            for name in ("go", "log"):
-                os.remove(name)
 
 
 run_tests(globals())

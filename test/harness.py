@@ -8,6 +8,7 @@ import signal
 import socket
 import subprocess
 import sys
+import tempfile
 import time
 import tty
 
@@ -53,10 +54,14 @@ def stall(stream=1):
             if time.monotonic() > deadline: return
             time.sleep(0.001)
 
-# Tells the test that the service has got this far, and waits until it's told to go on.
+# Tells the test that the service has got this far.
+def mark(name): open(name, "w").close()
+
+# Waits for the test's `resume`, and returns its message.
 def pause():
-    open("paused", "w").close()
+    mark("paused")
     while not os.path.exists("go"): time.sleep(0.01)
+    return open("go").read()
 
 with open("pid.new", "w") as file: print(os.getpid(), file=file)
 os.rename("pid.new", "pid")
@@ -72,6 +77,11 @@ def read(name):
     with contextlib.suppress(FileNotFoundError), open(name, errors="replace") as file:
         return file.read()
     return ""
+
+
+def write(name, text):
+    with open(name, "w") as file:
+        file.write(text)
 
 
 def wait_until(is_true):
@@ -95,14 +105,21 @@ def got():
     return [int(line) for line in read("got").split()]
 
 
+def states_in(text):
+    lines = re.findall(r"sigtrans: (\w+) at \d+\.\d{3}s( after a timeout)?\n", text)
+    return [state + cause for state, cause in lines]
+
+
 @contextlib.contextmanager
-def launch(code, log=("--log", "log"), timeouts="", through=(), **options):
+def launch(code, log="log", states=None, timeouts="", through=(), **options):
+    """Starts the wrapper in front of SERVICE and `code`. With no `log`, that goes to standard error.
+    `through` is a command that runs the wrapper, and the other options are Popen's."""
     with contextlib.suppress(FileNotFoundError):
         os.remove("pid")
-    with open("table", "w") as table:
-        table.write(TABLE + timeouts)
+    write("table", TABLE + timeouts)
+    records = (["--log", log] if log else []) + (["--states", states] if states else [])
     service = [sys.executable, "-c", SERVICE + code]
-    command = [*through, os.environ["PROGRAM"], "run", "--table", "table", *log, *service]
+    command = [*through, os.environ["PROGRAM"], "run", "--table", "table", *records, *service]
     with open("out", "w") as out:
         process = subprocess.Popen(command, **{"stdin": subprocess.DEVNULL, "stdout": out, **options})
     try:
@@ -123,6 +140,29 @@ def wrapper(code, **options):
 def wait_until_ready():
     # The wrapper hears a line before it passes that line on.
     wait_until(lambda: "is ready" in read("out"))
+
+
+def wait_for_mark(name):
+    wait_until(lambda: os.path.exists(name))
+
+
+def is_paused():
+    return os.path.exists("paused")
+
+
+def resume(message=""):
+    """Ends the service's `pause`, even one that it hasn't reached yet."""
+    write("go.new", message)
+    os.rename("go.new", "go")
+
+
+def stop_all(processes, within, request=signal.SIGTERM):
+    """Returns the exit code for each key, or None for a wrapper that didn't leave in time."""
+    for process in processes.values():
+        process.send_signal(request)
+    deadline = time.monotonic() + within + SLACK
+    wait_until(lambda: time.monotonic() > deadline or all(each.poll() is not None for each in processes.values()))
+    return {key: process.poll() for key, process in processes.items()}
 
 
 def expect_kill_at_limit(process, exit_code, leaves_after):
@@ -181,14 +221,30 @@ LOG_PLACES = [
     for place in ("default", "stderr", "stdout", "descriptor")
     if (kind, place) != (journal, "descriptor")
 ]
+STATES_PLACES = [(kind, place) for kind, place in LOG_PLACES if place != "default"]
+
+
+def to_stream(record, stream, place):
+    """Returns the options for `launch` that send a record, "log" or "states", to a stream."""
+    if place == "default":
+        return {record: None, "stderr": stream}
+    if place == "descriptor":
+        return {record: f"/dev/fd/{stream}", "pass_fds": [stream]}
+    return {record: f"/dev/{place}", place: stream}
+
+
+def each_in_new_folder(cases):
+    """Yields each case in an empty folder, so that it meets no files from an earlier one."""
+    top = os.getcwd()
+    for case in cases:
+        os.chdir(tempfile.mkdtemp(dir=top))
+        yield case
+    os.chdir(top)
 
 
 def run_tests(definitions):
     """Runs each test that has the command line's words in its name, in an empty folder."""
-    top = os.getcwd()
-    for name, test in list(definitions.items()):
-        if name.startswith("test_") and all(word in name for word in sys.argv[1:]):
-            print(name, flush=True)
-            os.mkdir(f"{top}/{name}")
-            os.chdir(f"{top}/{name}")
-            test()
+    names = [name for name in definitions if name.startswith("test_") and all(word in name for word in sys.argv[1:])]
+    for name in each_in_new_folder(names):
+        print(name, flush=True)
+        definitions[name]()

@@ -8,12 +8,11 @@ import re
 import signal
 import socket
 import subprocess
-import sys
 import time
 
 from harness import (
-    GRACE, SLACK, STOP, STOP_LIMIT, expect_kill_at_limit, got, is_running, peak_memory, read, run_tests,
-    wait_until, wait_until_ready, wrapper,
+    GRACE, SLACK, STOP, STOP_LIMIT, each_in_new_folder, expect_kill_at_limit, got, is_paused, is_running,
+    peak_memory, read, resume, run_tests, wait_for_mark, wait_until, wait_until_ready, wrapper,
 )
 
 
@@ -78,10 +77,10 @@ pause()
 if signal.sigpending(): print(0, file=got)
 serve()"""
     with wrapper(code, stdout=subprocess.PIPE, stderr=subprocess.PIPE) as process:
-        wait_until(lambda: os.path.exists("paused"))
+        wait_until(is_paused)
         process.send_signal(signal.SIGHUP)
         time.sleep(0.5)
-        open("go", "w").close()
+        resume()
         wait_until(got)
         process.terminate()
         process.communicate(timeout=20)
@@ -108,7 +107,7 @@ def test_a_phrase_does_not_overtake_one_on_a_stream_that_is_held_up():
 
 
 def test_every_line_of_one_write_to_an_enlarged_pipe_is_heard_in_order():
-    for last_line, reloads in ((b"rereading\n", 0), (b"", 1)):
+    for last_line, reloads in each_in_new_folder(((b"rereading\n", 0), (b"", 1))):
         code = f"""
 fcntl.fcntl(1, fcntl.F_SETPIPE_SZ, 1 << 20)
 pause()
@@ -117,10 +116,8 @@ if {reloads}: signal.sigtimedwait([signal.SIGUSR1], 20)
 time.sleep(0.5)"""
         with wrapper(code) as process:
             process.send_signal(signal.SIGHUP)
-            open("go", "w").close()
+            resume()
             assert process.wait(30) == 0 and f"1 received: {reloads} delivered" in read("log")
-        for name in ("go", "log"):
-            os.remove(name)
 
 
 def test_a_full_backlog_stops_growing_and_holds_a_reload_until_the_reader_moves():
@@ -130,13 +127,13 @@ pause()
 os.write(1, b"is ready\\nrereading\\n"); stall(); os.write(2, b"is ready\\n"); time.sleep(0.2)
 os.write(1, b"rereading\\n"); time.sleep(0.2)
 if signal.sigpending(): print(0, file=got)
-open("stalled", "w").close()
+mark("stalled")
 serve()"""
     with wrapper(code, stdout=subprocess.PIPE, stderr=subprocess.DEVNULL) as process:
-        wait_until(lambda: os.path.exists("paused"))
+        wait_until(is_paused)
         process.send_signal(signal.SIGHUP)
-        open("go", "w").close()
-        wait_until(lambda: os.path.exists("stalled"))
+        resume()
+        wait_for_mark("stalled")
         for _ in range(1000):
             process.send_signal(signal.SIGHUP)
         time.sleep(0.5)
@@ -150,13 +147,11 @@ serve()"""
 def test_a_stop_that_is_sent_while_output_is_read_still_cancels_a_held_reload():
     # The service itself asks for the stop, just before it's ready, and amid lines that are slow to scan.
     code = """
-pause()
-os.write(1, b"\\n" * 300_000); os.kill(int(open("go").read()), signal.SIGTERM); serve()"""
+wrapper = int(pause())
+os.write(1, b"\\n" * 300_000); os.kill(wrapper, signal.SIGTERM); serve()"""
     with wrapper(code) as process:
         process.send_signal(signal.SIGHUP)
-        with open("go.new", "w") as go:
-            print(process.pid, file=go)
-        os.rename("go.new", "go")
+        resume(str(process.pid))
         assert process.wait(20) == 0 and got() == [STOP]
 
 
@@ -168,7 +163,7 @@ def test_a_stalled_pipe_does_not_hold_up_a_stop():
 
 def test_a_stalled_socket_holds_up_neither_a_stop_nor_the_exit():
     ours, theirs = socket.socketpair()  # as a journal that has hung would be
-    with ours, wrapper("while True: print('x' * 1000, file=sys.stderr)", log=(), stderr=theirs) as process:
+    with ours, wrapper("while True: print('x' * 1000, file=sys.stderr)", log=None, stderr=theirs) as process:
         expect_kill_at_limit(process, 125, leaves_after=2 * GRACE)
 
 
@@ -188,10 +183,10 @@ def test_a_flood_of_phrases_does_not_hold_up_a_stop():
 
 def test_a_line_that_never_ends_holds_a_reload_but_takes_no_memory_and_does_not_hold_up_a_stop():
     code = """
-os.write(1, b"is ready\\nrereading... "); open("paused", "w").close()
+os.write(1, b"is ready\\nrereading... "); mark("began")
 while True: os.write(1, b"is ready" * 8192)"""
     with wrapper(code, stdout=subprocess.DEVNULL) as process:
-        wait_until(lambda: os.path.exists("paused"))
+        wait_for_mark("began")
         process.send_signal(signal.SIGHUP)
         time.sleep(1)
         assert peak_memory(process) < 64 << 20

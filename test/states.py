@@ -11,29 +11,13 @@ import subprocess
 import time
 
 from harness import (
-    GRACE, LOG_PLACES, SLACK, STOP, STOP_LIMIT, expect_kill_at_limit, file, fill, got, launch, pipe,
-    read, read_to_end, run_tests, terminal, wait_until, wrapper,
+    GRACE, SLACK, STATES_PLACES, STOP, STOP_LIMIT, each_in_new_folder, expect_kill_at_limit, file, fill,
+    got, is_paused, launch, pipe, read, read_to_end, resume, run_tests, states_in, stop_all, terminal,
+    to_stream, wait_until, wrapper, write,
 )
 
 LOST = "sigtrans: some states couldn't be reported\n"
 WHOLE_RUN = ["starting", "ready", "reloading", "ready", "stopping", "ended"]
-
-
-def states_in(text):
-    return re.findall(r"sigtrans: (\w+) at \d+\.\d{3}s\n", text)
-
-
-def reporting_to(name, log="log"):
-    return {"log": ("--log", log, "--states", name)}
-
-
-def reporting_to_stream(stream, place):
-    if place == "descriptor":
-        return {**reporting_to(f"/dev/fd/{stream}"), "pass_fds": [stream]}
-    return {**reporting_to(f"/dev/{place}"), place: stream}
-
-
-PLACES = [(kind, place) for kind, place in LOG_PLACES if place != "default"]
 
 
 def reload_and_stop(process):
@@ -56,9 +40,9 @@ def reading_fifo(*command):
 
 
 def test_a_named_pipe_gets_each_line_as_it_comes_and_ends_with_the_run():
-    with reading_fifo("cat") as cat, wrapper("pause(); serve()", **reporting_to("fifo")) as process:
+    with reading_fifo("cat") as cat, wrapper("pause(); serve()", states="fifo") as process:
         wait_until(lambda: states_in(read("seen")) == ["starting"])
-        open("go", "w").close()
+        resume()
         wait_until(lambda: states_in(read("seen")) == ["starting", "ready"])
         reload_and_stop(process)
         assert process.wait(20) == 0 and cat.wait(20) == 0
@@ -66,7 +50,7 @@ def test_a_named_pipe_gets_each_line_as_it_comes_and_ends_with_the_run():
 
 
 def test_one_reader_of_a_named_pipe_gets_the_states_and_then_the_log():
-    with reading_fifo("cat") as cat, wrapper("serve()", **reporting_to("fifo", log="fifo")) as process:
+    with reading_fifo("cat") as cat, wrapper("serve()", states="fifo", log="fifo") as process:
         reload_and_stop(process)
         assert process.wait(20) == 0 and cat.wait(20) == 0
     states, log = read("seen").split("sigtrans: closing log")
@@ -74,9 +58,9 @@ def test_one_reader_of_a_named_pipe_gets_the_states_and_then_the_log():
 
 
 def test_a_reader_that_leaves_costs_only_the_states():
-    with reading_fifo("head", "-n", "1") as head, wrapper("pause(); serve()", **reporting_to("fifo")) as process:
+    with reading_fifo("head", "-n", "1") as head, wrapper("pause(); serve()", states="fifo") as process:
         assert head.wait(20) == 0
-        open("go", "w").close()
+        resume()
         reload_and_stop(process)
         assert process.wait(20) == 0
     assert states_in(read("seen")) == ["starting"]
@@ -85,7 +69,7 @@ def test_a_reader_that_leaves_costs_only_the_states():
 
 def test_lines_wait_for_a_named_pipe_to_get_a_reader():
     os.mkfifo("fifo")
-    with wrapper("serve()", **reporting_to("fifo")) as process:
+    with wrapper("serve()", states="fifo") as process:
         reload_and_stop(process)
         seen = subprocess.run(["cat", "fifo"], stdout=subprocess.PIPE, text=True, timeout=20).stdout
         assert states_in(seen) == WHOLE_RUN and process.wait(20) == 0 and LOST not in read("log")
@@ -94,7 +78,7 @@ def test_lines_wait_for_a_named_pipe_to_get_a_reader():
 def test_lines_wait_for_a_lock_and_nothing_else_does():
     with open("states", "w") as states:
         fcntl.flock(states, fcntl.LOCK_EX)
-        with wrapper("serve()", stderr=subprocess.PIPE, **reporting_to("states")) as process:
+        with wrapper("serve()", stderr=subprocess.PIPE, states="states") as process:
             reload_and_stop(process)
             assert read("states") == ""
             states.close()
@@ -107,7 +91,7 @@ def test_a_lock_or_a_pipe_with_no_reader_is_given_up_on_and_signals_are_logged_u
     with open("states", "w") as states:
         fcntl.flock(states, fcntl.LOCK_EX)
         for name in ("states", "fifo"):
-            with wrapper("sys.exit(3)", **reporting_to(name, log=f"{name}.log")) as process:
+            with wrapper("sys.exit(3)", states=name, log=f"{name}.log") as process:
                 time.sleep(0.5)
                 process.send_signal(signal.SIGHUP)
                 assert process.wait((STOP_LIMIT + GRACE) / 2 + SLACK) == 3
@@ -115,20 +99,19 @@ def test_a_lock_or_a_pipe_with_no_reader_is_given_up_on_and_signals_are_logged_u
 
 
 def test_the_states_reach_any_stream_that_is_read():
-    for kind, place in PLACES + [(file, place) for place in ("stdout", "stderr", "descriptor")]:
+    files = [(file, place) for place in ("stdout", "stderr", "descriptor")]
+    for kind, place in each_in_new_folder(STATES_PLACES + files):
         reader, stream = kind()
-        with wrapper("serve()", **reporting_to_stream(stream, place)) as process:
+        with wrapper("serve()", **to_stream("states", stream, place)) as process:
             os.close(stream)
             reload_and_stop(process)
             assert process.wait(20) == 0, (kind, place)
         assert states_in(read_to_end(reader).decode()) == WHOLE_RUN, (kind, place)
-        with contextlib.suppress(FileNotFoundError):
-            os.remove("file")
-    assert LOST not in read("log")
+        assert LOST not in read("log"), (kind, place)
 
 
 def test_the_states_and_the_output_can_share_a_file_by_its_name():
-    with wrapper("serve()", **reporting_to("out")) as process:
+    with wrapper("serve()", states="out") as process:
         reload_and_stop(process)
         assert process.wait(20) == 0
     assert states_in(read("out")) == WHOLE_RUN and read("out").count("service is ready\n") == 2
@@ -139,8 +122,8 @@ def empty(name):
 
 
 def test_a_file_that_is_emptied_or_removed_at_ready_gets_the_later_lines():
-    for wipe in [empty, os.remove] * 5:
-        with launch("time.sleep(0.05); serve()", stderr=subprocess.PIPE, **reporting_to("states")) as process:
+    for wipe in each_in_new_folder([empty, os.remove] * 5):
+        with launch("time.sleep(0.05); serve()", stderr=subprocess.PIPE, states="states") as process:
             deadline = time.monotonic() + 20
             while "ready" not in read("states"):
                 assert time.monotonic() < deadline
@@ -149,7 +132,6 @@ def test_a_file_that_is_emptied_or_removed_at_ready_gets_the_later_lines():
             assert process.wait(20) == 0 and process.stderr.read() == b"", wipe
         assert states_in(read("states")) == WHOLE_RUN[2:] and read("states").count("\n") == 4, wipe
         assert LOST not in read("log")
-        os.remove("states")
 
 
 def move(name):
@@ -157,7 +139,7 @@ def move(name):
 
 
 def replace(name):
-    open("new", "w").close()
+    write("new", "")
     os.rename("new", name)
 
 
@@ -176,27 +158,25 @@ def wipe_until(is_done, wipe, rng):
 
 
 def test_no_wipe_at_any_moment_costs_a_later_line():
-    for seed, wipe in enumerate(WIPES):
+    for seed, wipe in each_in_new_folder(enumerate(WIPES)):
         code = CHANGES + "time.sleep(0.5); pause(); print('shutting down')"
-        with launch(code, stderr=subprocess.PIPE, **reporting_to("states")) as process:
-            wipe_until(lambda: os.path.exists("paused") or process.poll(), wipe, random.Random(seed))
-            open("go", "w").close()
+        with launch(code, stderr=subprocess.PIPE, states="states") as process:
+            wipe_until(lambda: is_paused() or process.poll(), wipe, random.Random(seed))
+            resume()
             assert process.wait(20) == 0 and process.stderr.read() == b"", wipe
         assert re.fullmatch(r"(sigtrans: \w+ at \S+\n)+", read("states")), wipe
         assert states_in(read("states"))[-2:] == ["stopping", "ended"] and LOST not in read("log"), wipe
-        for name in ("paused", "go"):
-            os.remove(name)
 
 
 def test_no_wipe_refuses_a_run_or_fails_a_log_in_the_same_file():
     for seed, wipe in enumerate(WIPES * 10):
-        with launch("sys.exit(3)", stderr=subprocess.PIPE, **reporting_to("states", log="states")) as process:
+        with launch("sys.exit(3)", stderr=subprocess.PIPE, states="states", log="states") as process:
             wipe_until(process.poll, wipe, random.Random(seed))
             assert (process.returncode, process.stderr.read()) == (3, b""), wipe
 
 
 def test_a_script_that_takes_the_lines_under_the_lock_gets_each_once():
-    for seed, wipe in enumerate(WIPES):
+    for seed, wipe in each_in_new_folder(enumerate(WIPES)):
         taken = []
 
         def take(name):
@@ -207,59 +187,54 @@ def test_a_script_that_takes_the_lines_under_the_lock_gets_each_once():
                     wipe(name)
             time.sleep(0.001)
 
-        with launch(CHANGES + "sys.exit(3)", **reporting_to("states")) as process:
+        with launch(CHANGES + "sys.exit(3)", states="states") as process:
             wipe_until(process.poll, take, random.Random(seed))
         seen = states_in("".join(taken) + read("states"))
         assert seen == ["starting", "ready"] + ["reloading", "ready"] * 200 + ["ended"], wipe
-        open("states", "w").close()
 
 
 def test_lines_begin_on_a_new_line_and_one_that_does_not_fit_leaves_nothing():
     earlier = "x" * 2000
-    with open("states", "w") as states:
-        states.write(earlier)
+    write("states", earlier)
     limit = lambda: resource.setrlimit(resource.RLIMIT_FSIZE, (2040, 2040))
-    with wrapper("pause(); serve()", preexec_fn=limit, stderr=subprocess.PIPE, **reporting_to("states")) as process:
+    with wrapper("pause(); serve()", preexec_fn=limit, stderr=subprocess.PIPE, states="states") as process:
         wait_until(lambda: "starting" in read("states"))
-        open("go", "w").close()
+        resume()
         reload_and_stop(process)
         assert process.wait(20) == 0 and process.stderr.read() == b""
     assert read("states") == f"{earlier}\nsigtrans: starting at 0.000s\n" and LOST in read("log")
 
 
 def test_the_states_can_be_thrown_away():
-    with wrapper("", **reporting_to("/dev/null")) as process:
+    with wrapper("", states="/dev/null") as process:
         assert process.wait(20) == 0 and LOST not in read("log")
 
 
 def test_no_stalled_stream_for_the_states_holds_up_a_stop_or_changes_the_exit_code():
     with contextlib.ExitStack() as running:
-        processes = []
-        for kind, place in PLACES:
+        processes = {}
+        for kind, place in STATES_PLACES:
             _, stream = kind()
             fill(stream)
             code = "signal.sigwait([signal.SIGRTMIN + 3])"
-            processes.append(running.enter_context(wrapper(code, **reporting_to_stream(stream, place))))
+            options = to_stream("states", stream, place)
+            processes[kind.__name__, place] = running.enter_context(wrapper(code, **options))
 
-        for process in processes:
-            process.send_signal(signal.SIGINT)
-        deadline = time.monotonic() + STOP_LIMIT + GRACE + SLACK
-        assert [process.wait(deadline - time.monotonic()) for process in processes] == [0] * len(PLACES)
-    assert read("log").count(LOST) == len(PLACES)
+        codes = stop_all(processes, within=STOP_LIMIT + GRACE, request=signal.SIGINT)
+        assert set(codes.values()) == {0}, codes
+    assert read("log").count(LOST) == len(STATES_PLACES)
 
 
 def test_states_that_are_lost_on_standard_output_do_not_change_the_exit_code():
     def full_disk():
         return os.open("/dev/null", os.O_RDONLY), os.open("/dev/full", os.O_WRONLY)
 
-    for kind in (full_disk, terminal, pipe):
+    for kind in each_in_new_folder((full_disk, terminal, pipe)):
         reader, stream = kind()
-        with wrapper("pause()", **reporting_to_stream(stream, "stdout")) as process:
+        with wrapper("pause()", **to_stream("states", stream, "stdout")) as process:
             os.close(reader)
-            open("go", "w").close()
+            resume()
             assert process.wait(20) == 0 and LOST in read("log"), kind
-        for name in ("go", "log"):
-            os.remove(name)
 
 
 def test_a_burst_of_changes_is_reported_whole():
@@ -268,7 +243,7 @@ def test_a_burst_of_changes_is_reported_whole():
     expected = ["starting", "ready"] + ["reloading", "ready"] * count + ["ended"]
     with reading_fifo("cat") as cat:
         for name in ("states", "fifo"):
-            with wrapper(code, **reporting_to(name)) as process:
+            with wrapper(code, states=name) as process:
                 assert process.wait(60) == 0
         assert cat.wait(20) == 0
     is_whole = states_in(read("states")) == states_in(read("seen")) == expected
@@ -278,7 +253,7 @@ def test_a_burst_of_changes_is_reported_whole():
 def test_a_flood_of_changes_behind_a_stalled_pipe_holds_up_no_stop_and_tears_no_line():
     reader, stream = pipe()
     code = "print('is ready', flush=True); os.execvp('yes', ['yes', 'rereading... is ready'])"
-    with wrapper(code, stdout=subprocess.DEVNULL, **reporting_to_stream(stream, "descriptor")) as process:
+    with wrapper(code, stdout=subprocess.DEVNULL, **to_stream("states", stream, "descriptor")) as process:
         os.close(stream)
         time.sleep(0.5)
         expect_kill_at_limit(process, 137, leaves_after=GRACE)

@@ -9,25 +9,16 @@ import subprocess
 import time
 
 from harness import (
-    GRACE, LOG_PLACES, SLACK, STOP, STOP_LIMIT, expect_kill_at_limit, file, fill, got, journal, launch, pipe,
-    read, read_to_end, run_tests, terminal, wait_until, wait_until_ready, wrapper,
+    GRACE, LOG_PLACES, SLACK, STOP, STOP_LIMIT, each_in_new_folder, expect_kill_at_limit, file, fill, got,
+    is_paused, journal, launch, pipe, read, read_to_end, resume, run_tests, stop_all, terminal, to_stream,
+    wait_until, wait_until_ready, wrapper,
 )
-
-
-def logging_to(stream, place):
-    """Returns the wrapper's options that send its log to a stream."""
-    return {
-        "default": {"log": (), "stderr": stream},
-        "stderr": {"log": ("--log", "/dev/stderr"), "stderr": stream},
-        "stdout": {"log": ("--log", "/dev/stdout"), "stdout": stream},
-        "descriptor": {"log": ("--log", f"/dev/fd/{stream}"), "pass_fds": [stream]},
-    }[place]
 
 
 def test_the_log_reaches_any_stream_that_is_read():
     for kind, place in LOG_PLACES:
         reader, stream = kind()
-        with wrapper("serve()", **logging_to(stream, place)) as process:
+        with wrapper("serve()", **to_stream("log", stream, place)) as process:
             os.close(stream)
             process.terminate()
             assert read_to_end(reader).count(b"#1 TERM") == 1 and process.wait(20) == 0, (kind, place)
@@ -39,16 +30,11 @@ def test_no_stalled_stream_for_the_log_holds_up_the_exit():
         for kind, place in LOG_PLACES:
             _, stream = kind()
             fill(stream)
-            options = {"stderr": subprocess.PIPE, **logging_to(stream, place)}
+            options = {"stderr": subprocess.PIPE, **to_stream("log", stream, place)}
             processes[kind.__name__, place] = running.enter_context(wrapper("serve()", **options))
 
-        for process in processes.values():
-            process.terminate()
-        deadline = time.monotonic() + STOP_LIMIT + 2 * GRACE + SLACK
-        wait_until(lambda: time.monotonic() > deadline or all(each.poll() for each in processes.values()))
-
-        wrong = [case for case, process in processes.items() if process.poll() != 125]
-        assert not wrong, wrong
+        codes = stop_all(processes, within=STOP_LIMIT + 2 * GRACE)
+        assert set(codes.values()) == {125}, codes
         for process in processes.values():
             assert process.stderr is None or b"#1 TERM" in process.stderr.read()
 
@@ -56,7 +42,7 @@ def test_no_stalled_stream_for_the_log_holds_up_the_exit():
 def test_a_log_on_a_stalled_standard_output_does_not_hold_up_the_exit():
     code = "while True: os.write(1, bytes(4096))"
     pipes = dict.fromkeys(["stdout", "stderr"], subprocess.PIPE)
-    with wrapper(code, log=("--log", "/dev/stdout"), **pipes) as process:
+    with wrapper(code, log="/dev/stdout", **pipes) as process:
         expect_kill_at_limit(process, 125, leaves_after=2 * GRACE)
         assert b"#1 TERM" in process.stderr.read()
 
@@ -81,7 +67,7 @@ def test_a_locked_log_file_neither_exposes_the_wrapper_to_signals_nor_delays_a_s
 def test_a_log_on_standard_error_does_not_wait_for_a_lock():
     with open("log", "w") as log, open("log") as other:
         fcntl.flock(other, fcntl.LOCK_EX)
-        with wrapper("", **logging_to(log, "stderr")) as process:
+        with wrapper("", **to_stream("log", log, "stderr")) as process:
             assert process.wait(20) == 0 and read("log").count("closing log") == 1
 
 
@@ -90,7 +76,7 @@ def test_a_named_pipe_for_the_log_needs_no_reader_until_the_end():
     reader, stream = os.open("fifo", os.O_RDONLY | os.O_NONBLOCK), os.open("fifo", os.O_WRONLY)
     os.close(reader)
     for name in ("fifo", f"/dev/fd/{stream}"):
-        with wrapper("serve()", log=("--log", name), pass_fds=[stream]) as process:
+        with wrapper("serve()", log=name, pass_fds=[stream]) as process:
             reader = os.open("fifo", os.O_RDONLY | os.O_NONBLOCK)
             process.terminate()
             assert process.wait(20) == 0 and b"#1 TERM" in os.read(reader, 4096)
@@ -105,7 +91,7 @@ sys.exit(len(signal.sigpending()))"""
     with wrapper(code, stderr=subprocess.STDOUT) as process:
         process.send_signal(signal.SIGHUP)
         process.send_signal(signal.SIGSTOP)  # so that both lines are waiting when it looks
-        open("go", "w").close()
+        resume()
         time.sleep(0.2)
         process.send_signal(signal.SIGCONT)
         assert process.wait(20) == 0 and "0 delivered" in read("log")
@@ -142,21 +128,19 @@ os.write(1, b"is ready\\n"); os.close(1); os.close(2); serve()"""
 
 
 def test_a_stream_that_closes_ends_its_last_line():
-    for stream in (1, 2):
+    for stream in each_in_new_folder((1, 2)):
         code = f"""
 sys.stdout = None
 os.write(1, b"is ready\\n"); time.sleep(0.2); os.write({stream}, b"shutting down... ")
 pause()
 os.close({stream}); time.sleep(0.5); os._exit(len(signal.sigpending()))"""
         with wrapper(code, stderr=subprocess.DEVNULL) as process:
-            wait_until(lambda: os.path.exists("paused"))
+            wait_until(is_paused)
             process.send_signal(signal.SIGHUP)
             time.sleep(0.5)
-            open("go", "w").close()
+            resume()
             assert process.wait(20) == 0
         assert "while ready: dropped because the service began to stop" in read("log")
-        for name in ("paused", "go", "log"):
-            os.remove(name)
 
 
 run_tests(globals())

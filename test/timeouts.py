@@ -9,8 +9,8 @@ import subprocess
 import time
 
 from harness import (
-    GRACE, SLACK, STOP, STOP_LIMIT, got, is_running, launch, peak_memory, read, run_tests, wait_until,
-    wrapper,
+    GRACE, SLACK, STOP, STOP_LIMIT, each_in_new_folder, got, is_paused, is_running, launch, peak_memory,
+    read, resume, run_tests, wait_until, wrapper,
 )
 
 TIMEOUT = SLACK  # so that a busy machine still starts the service in time
@@ -55,7 +55,7 @@ def test_a_full_backlog_holds_a_timeout_until_the_reader_moves_and_the_wrapper_s
 def test_a_stalled_reader_holds_up_the_service_while_no_timeout_is_counting():
     code = "os.write(1, b'is ready\\n'); stall(); pause()"
     with wrapper(code, timeouts=GIVES_UP, stdout=subprocess.PIPE) as process:
-        wait_until(lambda: os.path.exists("paused"))
+        wait_until(is_paused)
         written = re.search(r"wchar: (\d+)", read(f"/proc/{int(read('pid'))}/io"))[1]
         assert int(written) < 2 << 20
 
@@ -65,9 +65,9 @@ def while_suspended(code, act=lambda process: None):
     wrapper in the middle of a round, since it's busy with a flood of errors."""
     flood = "subprocess.Popen(['yes', ''], stdout=2); time.sleep(0.2); pause(); "
     with wrapper(flood + code, timeouts=GIVES_UP, stderr=subprocess.DEVNULL) as process:
-        wait_until(lambda: os.path.exists("paused"))
+        wait_until(is_paused)
         process.send_signal(signal.SIGSTOP)
-        open("go", "w").close()
+        resume()
         act(process)
         outlast_timeout()
         process.send_signal(signal.SIGCONT)
@@ -80,13 +80,11 @@ def test_a_suspended_wrapper_hears_a_phrase_before_it_times_out():
 
 
 def test_a_suspended_wrapper_hears_a_line_that_a_closed_stream_ended_before_it_times_out():
-    for size in (100, 1 << 20):
+    for size in each_in_new_folder((100, 1 << 20)):
         code = f"""
 fcntl.fcntl(1, fcntl.F_SETPIPE_SZ, 1 << 20)
 os.write(1, b"is ready".rjust({size})); os.close(1); time.sleep({TIMEOUT + 1.5}); os._exit(0)"""
         assert while_suspended(code) == 0 and "timed out" not in read("log")
-        for name in ("paused", "go"):
-            os.remove(name)
 
 
 def test_a_suspended_wrapper_sees_the_service_end_before_it_times_out():
