@@ -1,5 +1,5 @@
 // Runs the real main with timeouts on a simulated machine. test/timeouts.py has the cases that need
-// a stalled reader or a suspended wrapper.
+// a suspended wrapper, and test/stalled_hearing.py those with a stalled reader.
 import exec { ScriptStep }
 import server/scenarios { run_command }
 import ./simulation {

@@ -1,5 +1,9 @@
 """What the scripts share: a table, a service that records its signals, and a way to run the built
-program, $PROGRAM, in front of it."""
+program, $PROGRAM, in front of it.
+
+Every test in which a reader has stopped reading is in a stalled_*.py, by what must still work: hearing
+phrases, stopping the service, or finishing with a record (the log or the states). Any other test goes in
+the script for its subject."""
 import contextlib
 import os
 import pty
@@ -68,6 +72,11 @@ os.rename("pid.new", "pid")
 """
 
 STOP = signal.SIGRTMIN + 3
+LOST = "sigtrans: some states couldn't be reported\n"
+
+TIMEOUT = SLACK  # so that a busy machine still starts the service in time
+GIVES_UP = f"timeout starting {TIMEOUT}s stop RTMIN+3"
+OBEYS = "print(signal.sigwaitinfo(everything).si_signo, file=got)"
 
 # Runs a program without root's right to open anything.
 UNPRIVILEGED = ["setpriv", "--bounding-set=-all", "--inh-caps=-all"] if os.geteuid() == 0 else []
@@ -142,6 +151,10 @@ def wait_until_ready():
     wait_until(lambda: "is ready" in read("out"))
 
 
+def outlast_timeout():
+    time.sleep(TIMEOUT + 0.5)
+
+
 def wait_for_mark(name):
     wait_until(lambda: os.path.exists(name))
 
@@ -192,6 +205,25 @@ def terminal():
 def file():
     stream = os.open("file", os.O_WRONLY | os.O_CREAT)
     return os.open("file", os.O_RDONLY), stream
+
+
+def master_end():
+    return terminal()[::-1]
+
+
+def foreign(kind):
+    """One that an UNPRIVILEGED wrapper has no right to open, as when it's another user's."""
+    reader, stream = kind()
+    os.fchmod(stream, 0)
+    return reader, stream
+
+
+def every_stream():
+    """Yields a name, an end for reading and one for writing, for each kind of stream and owner."""
+    for kind in (pipe, journal, terminal, pty.openpty):
+        yield kind.__name__, *kind()
+        yield f"foreign {kind.__name__}", *foreign(kind)
+    yield "master end", *master_end()
 
 
 def fill(stream):

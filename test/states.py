@@ -11,12 +11,10 @@ import subprocess
 import time
 
 from harness import (
-    GRACE, SLACK, STATES_PLACES, STOP, STOP_LIMIT, each_in_new_folder, expect_kill_at_limit, file, fill,
-    got, is_paused, launch, pipe, read, read_to_end, resume, run_tests, states_in, stop_all, terminal,
-    to_stream, wait_until, wrapper, write,
+    GRACE, LOST, SLACK, STATES_PLACES, STOP, STOP_LIMIT, each_in_new_folder, file, got, is_paused, launch,
+    pipe, read, read_to_end, resume, run_tests, states_in, terminal, to_stream, wait_until, wrapper, write,
 )
 
-LOST = "sigtrans: some states couldn't be reported\n"
 WHOLE_RUN = ["starting", "ready", "reloading", "ready", "stopping", "ended"]
 
 
@@ -210,21 +208,6 @@ def test_the_states_can_be_thrown_away():
         assert process.wait(20) == 0 and LOST not in read("log")
 
 
-def test_no_stalled_stream_for_the_states_holds_up_a_stop_or_changes_the_exit_code():
-    with contextlib.ExitStack() as running:
-        processes = {}
-        for kind, place in STATES_PLACES:
-            _, stream = kind()
-            fill(stream)
-            code = "signal.sigwait([signal.SIGRTMIN + 3])"
-            options = to_stream("states", stream, place)
-            processes[kind.__name__, place] = running.enter_context(wrapper(code, **options))
-
-        codes = stop_all(processes, within=STOP_LIMIT + GRACE, request=signal.SIGINT)
-        assert set(codes.values()) == {0}, codes
-    assert read("log").count(LOST) == len(STATES_PLACES)
-
-
 def test_states_that_are_lost_on_standard_output_do_not_change_the_exit_code():
     def full_disk():
         return os.open("/dev/null", os.O_RDONLY), os.open("/dev/full", os.O_WRONLY)
@@ -248,17 +231,6 @@ def test_a_burst_of_changes_is_reported_whole():
         assert cat.wait(20) == 0
     is_whole = states_in(read("states")) == states_in(read("seen")) == expected
     assert is_whole and LOST not in read("log")
-
-
-def test_a_flood_of_changes_behind_a_stalled_pipe_holds_up_no_stop_and_tears_no_line():
-    reader, stream = pipe()
-    code = "print('is ready', flush=True); os.execvp('yes', ['yes', 'rereading... is ready'])"
-    with wrapper(code, stdout=subprocess.DEVNULL, **to_stream("states", stream, "descriptor")) as process:
-        os.close(stream)
-        time.sleep(0.5)
-        expect_kill_at_limit(process, 137, leaves_after=GRACE)
-    seen = read_to_end(reader).decode()
-    assert seen.endswith("\n") and len(states_in(seen)) == seen.count("\n") > 1000 and LOST in read("log")
 
 
 run_tests(globals())

@@ -1,17 +1,18 @@
 #!/usr/bin/env python3
 """Tests the built program, $PROGRAM, with each kind of place that its output and its log can go."""
-import contextlib
 import fcntl
+import itertools
 import os
 import random
+import re
 import signal
 import subprocess
 import time
 
 from harness import (
-    GRACE, LOG_PLACES, SLACK, STOP, STOP_LIMIT, each_in_new_folder, expect_kill_at_limit, file, fill, got,
-    is_paused, journal, launch, pipe, read, read_to_end, resume, run_tests, stop_all, terminal, to_stream,
-    wait_until, wait_until_ready, wrapper,
+    GRACE, LOG_PLACES, SLACK, STOP, STOP_LIMIT, UNPRIVILEGED, each_in_new_folder, file, foreign, got,
+    is_paused, journal, launch, pipe, read, read_to_end, resume, run_tests, terminal, to_stream, wait_until,
+    wait_until_ready, wrapper,
 )
 
 
@@ -24,26 +25,12 @@ def test_the_log_reaches_any_stream_that_is_read():
             assert read_to_end(reader).count(b"#1 TERM") == 1 and process.wait(20) == 0, (kind, place)
 
 
-def test_no_stalled_stream_for_the_log_holds_up_the_exit():
-    with contextlib.ExitStack() as running:
-        processes = {}
-        for kind, place in LOG_PLACES:
-            _, stream = kind()
-            fill(stream)
-            options = {"stderr": subprocess.PIPE, **to_stream("log", stream, place)}
-            processes[kind.__name__, place] = running.enter_context(wrapper("serve()", **options))
-
-        codes = stop_all(processes, within=STOP_LIMIT + 2 * GRACE)
-        assert set(codes.values()) == {125}, codes
-        for process in processes.values():
-            assert process.stderr is None or b"#1 TERM" in process.stderr.read()
-
-
-def test_a_log_on_a_stalled_standard_output_does_not_hold_up_the_exit():
-    code = "while True: os.write(1, bytes(4096))"
-    pipes = dict.fromkeys(["stdout", "stderr"], subprocess.PIPE)
-    with wrapper(code, log="/dev/stdout", **pipes) as process:
-        expect_kill_at_limit(process, 125, leaves_after=2 * GRACE)
+def test_a_locked_log_file_holds_up_neither_the_exit_nor_the_account():
+    with wrapper("serve()", stderr=subprocess.PIPE) as process, open("log") as log:
+        fcntl.flock(log, fcntl.LOCK_EX)
+        wait_until_ready()
+        process.terminate()
+        assert process.wait(STOP_LIMIT + GRACE + SLACK) == 125
         assert b"#1 TERM" in process.stderr.read()
 
 
@@ -141,6 +128,31 @@ os.close({stream}); time.sleep(0.5); os._exit(len(signal.sigpending()))"""
             resume()
             assert process.wait(20) == 0
         assert "while ready: dropped because the service began to stop" in read("log")
+
+
+def test_a_foreign_stream_that_is_read_gets_the_output_the_states_and_the_log():
+    code = "for n in range(30_000): os.write(1 + n % 2, b'%d,' % n)"
+    for kind, blocks in itertools.product((pipe, terminal), (True, False)):
+        reader, stream = foreign(kind)
+        os.set_blocking(stream, blocks)
+        options = {"stdout": stream, "stderr": stream, "log": None, "states": "/dev/stdout"}
+        with wrapper(code, through=UNPRIVILEGED, **options) as process:
+            os.close(stream)
+            seen = read_to_end(reader, pause=0.005).decode()
+            assert process.wait(20) == 0, (kind, blocks)
+        is_same = re.sub(r"\n?sigtrans: .*\n", "", seen) == "".join(f"{n}," for n in range(30_000))
+        assert is_same and "starting at" in seen and "ended at" in seen, (kind, blocks)
+        assert seen.endswith("0 dropped\nsigtrans: the service exited with code 0\n"), (kind, blocks)
+
+
+def test_a_foreign_stream_that_closes_is_treated_as_any_other():
+    for kind, exit_code in ((pipe, 0), (terminal, 101)):
+        for reader, stream in each_in_new_folder((kind(), foreign(kind))):
+            options = {"stdout": stream, "stderr": subprocess.DEVNULL}
+            with wrapper("pause(); print('last words')", through=UNPRIVILEGED, **options) as process:
+                os.close(reader)
+                resume()
+                assert process.wait(20) == exit_code and "couldn't be passed on" in read("log"), kind
 
 
 run_tests(globals())

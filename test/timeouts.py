@@ -1,6 +1,5 @@
 #!/usr/bin/env python3
-"""Tests the timeouts of the built program, $PROGRAM, with stalled readers, floods and a wrapper that's
-suspended. It starts in an empty folder."""
+"""Tests the timeouts of the built program, $PROGRAM, with floods and a wrapper that's suspended."""
 import fcntl
 import os
 import re
@@ -9,55 +8,9 @@ import subprocess
 import time
 
 from harness import (
-    GRACE, SLACK, STOP, STOP_LIMIT, each_in_new_folder, got, is_paused, is_running, launch, peak_memory,
-    read, resume, run_tests, wait_until, wrapper,
+    GIVES_UP, GRACE, OBEYS, SLACK, STOP, STOP_LIMIT, TIMEOUT, each_in_new_folder, got, is_paused,
+    is_running, launch, outlast_timeout, read, resume, run_tests, wait_until, wrapper,
 )
-
-TIMEOUT = SLACK  # so that a busy machine still starts the service in time
-GIVES_UP = f"timeout starting {TIMEOUT}s stop RTMIN+3"
-OBEYS = "print(signal.sigwaitinfo(everything).si_signo, file=got)"
-
-
-def outlast_timeout():
-    time.sleep(TIMEOUT + 0.5)
-
-
-def cpu_seconds(process):
-    user, system = read(f"/proc/{process.pid}/stat").rpartition(")")[2].split()[11:13]
-    return (int(user) + int(system)) / os.sysconf("SC_CLK_TCK")
-
-
-def test_a_stalled_reader_does_not_make_a_service_time_out():
-    code = "os.write(1, (b'x' * 99 + b'\\n') * 20_000); serve()"
-    with wrapper(code, timeouts=GIVES_UP, stdout=subprocess.PIPE) as process:
-        outlast_timeout()
-        process.send_signal(signal.SIGHUP)
-        wait_until(got)
-        process.terminate()
-        process.communicate(timeout=20)
-        assert process.returncode == 0 and got() == [signal.SIGUSR1, STOP]
-    assert "timed out" not in read("log") and "while ready: delivered as USR1" in read("log")
-
-
-def test_a_full_backlog_holds_a_timeout_until_the_reader_moves_and_the_wrapper_sleeps():
-    code = f"os.write(1, (b'x' * 99 + b'\\n') * 200_000); {OBEYS}"
-    with wrapper(code, timeouts=GIVES_UP, stdout=subprocess.PIPE) as process:
-        outlast_timeout()
-        used = cpu_seconds(process)
-        time.sleep(1)
-        assert cpu_seconds(process) - used < 0.2 and peak_memory(process) < 64 << 20
-
-        output, _ = process.communicate(timeout=20)
-        assert process.returncode == 124 and got() == [STOP] and len(output) == 20_000_000
-    assert float(re.search(r"starting timed out at (\S+)s: sent RTMIN\+3", read("log"))[1]) > TIMEOUT + 1
-
-
-def test_a_stalled_reader_holds_up_the_service_while_no_timeout_is_counting():
-    code = "os.write(1, b'is ready\\n'); stall(); pause()"
-    with wrapper(code, timeouts=GIVES_UP, stdout=subprocess.PIPE) as process:
-        wait_until(is_paused)
-        written = re.search(r"wchar: (\d+)", read(f"/proc/{int(read('pid'))}/io"))[1]
-        assert int(written) < 2 << 20
 
 
 def while_suspended(code, act=lambda process: None):

@@ -1,8 +1,7 @@
 #!/usr/bin/env python3
-"""Tests the built program, $PROGRAM, with streams that nobody reads, and that it has no right to open,
-as when they're another user's."""
+"""Tests that the built program, $PROGRAM, stops its service and leaves in time while nobody reads the
+output or the errors, whoever owns the stream that they go to."""
 import contextlib
-import itertools
 import os
 import pty
 import re
@@ -10,8 +9,8 @@ import subprocess
 import time
 
 from harness import (
-    GRACE, SLACK, STOP_LIMIT, UNPRIVILEGED, each_in_new_folder, journal, pipe, read, read_to_end, resume,
-    run_tests, stop_all, terminal, wait_until, wrapper,
+    GRACE, SLACK, STOP_LIMIT, UNPRIVILEGED, each_in_new_folder, every_stream, expect_kill_at_limit, foreign,
+    pipe, read, run_tests, stop_all, wait_until, wait_until_ready, wrapper,
 )
 
 # Prints without end, and obeys a stop even while it's held up.
@@ -22,28 +21,24 @@ signal.pthread_sigmask(signal.SIG_UNBLOCK, [signal.SIGRTMIN + 3])
 while True: os.write(1, b"a request was served\\n")"""
 
 
-def master_end():
-    return terminal()[::-1]
-
-
-def foreign(kind):
-    reader, stream = kind()
-    os.fchmod(stream, 0)
-    return reader, stream
-
-
-def every_stream():
-    """Yields a name, an end for reading and one for writing, for each kind of stream and owner."""
-    for kind in (pipe, journal, terminal, pty.openpty):
-        yield kind.__name__, *kind()
-        yield f"foreign {kind.__name__}", *foreign(kind)
-    yield "master end", *master_end()
-
-
 def wait_until_held_up():
     service = int(read("pid"))
     wait_until(lambda: int(re.search(r"wchar: (\d+)", read(f"/proc/{service}/io"))[1]) > 48 << 10)
     time.sleep(0.5)
+
+
+def test_a_stalled_pipe_does_not_hold_up_a_stop():
+    with wrapper("while True: print('x' * 1000)", stdout=subprocess.PIPE) as process:
+        expect_kill_at_limit(process, 137, leaves_after=GRACE)
+    assert "#1 TERM" in read("log") and "couldn't be passed on" in read("log")
+
+
+def test_a_stray_process_and_a_stalled_pipe_do_not_hold_up_the_exit():
+    code = "subprocess.Popen(['yes'], stdout=2); time.sleep(0.5); serve()"
+    with wrapper(code, stderr=subprocess.PIPE) as process:
+        wait_until_ready()
+        process.terminate()
+        assert process.wait(STOP_LIMIT + GRACE + SLACK) == 0
 
 
 def test_a_stop_is_delivered_while_the_terminal_is_frozen():
@@ -83,18 +78,6 @@ time.sleep(60)"""
     assert not wrong, wrong
 
 
-def test_no_frozen_stream_for_the_log_holds_up_the_exit():
-    code = "subprocess.Popen(['yes'], stdout=2); time.sleep(0.2); serve()"
-    with contextlib.ExitStack() as running:
-        processes = {
-            name: running.enter_context(wrapper(code, log=None, stderr=stream, through=UNPRIVILEGED))
-            for name, _, stream in every_stream()
-        }
-        time.sleep(1)
-        codes = stop_all(processes, within=STOP_LIMIT + 2 * GRACE)
-    assert set(codes.values()) == {125}, codes
-
-
 def test_a_pipe_that_freezes_while_another_program_writes_to_it_holds_up_no_stop():
     # The rival can take the room that the wrapper has just been told of. That's a race, so it's run often.
     with contextlib.ExitStack() as running:
@@ -110,31 +93,6 @@ def test_a_pipe_that_freezes_while_another_program_writes_to_it_holds_up_no_stop
 
         codes = stop_all(processes, within=STOP_LIMIT + GRACE)
     assert set(codes.values()) == {0}, codes
-
-
-def test_a_foreign_stream_that_is_read_gets_the_output_the_states_and_the_log():
-    code = "for n in range(30_000): os.write(1 + n % 2, b'%d,' % n)"
-    for kind, blocks in itertools.product((pipe, terminal), (True, False)):
-        reader, stream = foreign(kind)
-        os.set_blocking(stream, blocks)
-        options = {"stdout": stream, "stderr": stream, "log": None, "states": "/dev/stdout"}
-        with wrapper(code, through=UNPRIVILEGED, **options) as process:
-            os.close(stream)
-            seen = read_to_end(reader, pause=0.005).decode()
-            assert process.wait(20) == 0, (kind, blocks)
-        is_same = re.sub(r"\n?sigtrans: .*\n", "", seen) == "".join(f"{n}," for n in range(30_000))
-        assert is_same and "starting at" in seen and "ended at" in seen, (kind, blocks)
-        assert seen.endswith("0 dropped\nsigtrans: the service exited with code 0\n"), (kind, blocks)
-
-
-def test_a_foreign_stream_that_closes_is_treated_as_any_other():
-    for kind, exit_code in ((pipe, 0), (terminal, 101)):
-        for reader, stream in each_in_new_folder((kind(), foreign(kind))):
-            options = {"stdout": stream, "stderr": subprocess.DEVNULL}
-            with wrapper("pause(); print('last words')", through=UNPRIVILEGED, **options) as process:
-                os.close(reader)
-                resume()
-                assert process.wait(20) == exit_code and "couldn't be passed on" in read("log"), kind
 
 
 run_tests(globals())
