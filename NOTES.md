@@ -25,15 +25,18 @@ None.
 9. No line of the log or of the states is lost unless I'm told so, or wiped it myself.
 
 ## Other rules
-- Phrases are case-sensitive, and a line may be of any length. Only a line that finds the service ready
-  when it ends can change the state twice.
+### Phrases
+- Phrases are case-sensitive, and a line may be of any length. A stream that closes ends its last line.
+- If a line takes a ready service to reloading or starting, the text after the last occurrence of the
+  winning phrase is judged once more, in the new state. So "rereading... configuration loaded" can begin a
+  reload and end it. No other line changes the state twice, and none does so three times.
+- A reload waits while an unfinished line, on either stream, has a phrase that leads out of ready, or from
+  reloading to ready, even if the line never ends. It merges and is canceled like any held reload. Other
+  signals go by the last state heard, as they do with 16 MiB of a stream unread.
+
+### Signals
 - Held signals leave oldest first. Those behind a reload wait until it has been sent and the service is
   ready again, even if that reload is itself waiting for an unfinished line or an unread stream.
-- Both stop limits count from the first stop request, which may be a `stop` timeout. `stop-wait` limits
-  how long it's held, and `stop-limit` how long the service may take to obey it.
-- A `stop` timeout whose signal the system won't send leaves the state as it was. It's still a stop
-  request, and the exit code is still 124.
-- A timeout is logged at the time that it fired, and after a signal that arrived at the same time.
 - If a stop cancels a held signal #N, those that merged into it stay "merged into #N", and #N is logged
   as dropped.
 - After a stop request, nothing but a stop is held. A `send` cell still applies.
@@ -41,11 +44,6 @@ None.
   A service that stops by itself has no limit until a stop is requested, or `timeout stopping` fires.
 - Signals go to the service's own process, and not to its group. One that the system won't send is
   logged as dropped.
-- When the service ends, the processes that it left behind are killed. If the wrapper is killed, so
-  are they and the service, and there's no log. But if the wrapper's helper process is killed with it,
-  the workers run on.
-- If those are still dying 2 s after the stop limit, the service's exit code can't be learned. The log
-  says so, and the wrapper exits with 137.
 - Quick repeats of a signal, even a real-time one, may be observed as one. Signals that arrive together
   may be logged in either order. Those that arrive while the log is written aren't observed.
 - Some signals are never observed and can't have a row. CHLD, PIPE, URG and XFSZ are ignored. STOP, TTIN
@@ -54,38 +52,55 @@ None.
   nohup.
 - Signals are caught from when the table has been read. Until then they have their usual effect, so
   Ctrl-C ends the wait for a table that comes through a pipe.
-- The log is only written when the run closes. Until then it takes about 32 bytes of memory a signal,
-  and about 240 while it's written.
-- A `--log` or `--states` that can't be written is refused before the service starts, unless it's a
-  pipe. A pipe isn't tried then, so one that may not be written, or has no reader yet, is accepted. So
-  is a file that's locked, without a wait.
-- The service gets the wrapper's environment, except for variables whose names begin with STET_.
-- The service gets the wrapper's input, unless that's a terminal. Its output and errors pass through
-  unchanged. If the wrapper's own two lead to one place, as on a terminal or after `2>&1`, the service
-  gets one pipe for both, so they count as one stream and keep their order. Streams that go to
-  different places stay apart.
-- A reader that's 256 KiB behind holds up the service, but no signal or limit. When a signal arrives
-  or is held, a timeout is counting, or the other stream has a phrase, the wrapper reads on, and keeps
-  up to about 16 MiB of each stream. A `stop` timeout no longer counts after a stop request.
-- With 16 MiB of a stream unread, the service isn't known to be ready, so a reload waits until the
-  reader moves. So does a timeout, and the service gets no extra time for having been held up. Other
-  signals go by the last state heard.
+
+### Timeouts
+- A state's time starts when the wrapper hears its line. An unfinished line neither starts nor delays a
+  timeout, and the service gets no extra time for having been held up by a reader.
+- A `ready` timeout still fires after a stop request, and so releases a held stop.
+- A `stop` timeout whose signal the system won't send leaves the state as it was. It's still a stop
+  request, the exit code is still 124, and its line in the log ends as in "couldn't send WINCH".
+- A timeout is logged at the time that it fired, as in "starting timed out at 30.001s: sent WINCH" or
+  "…: taken as ready". Its line has no number, isn't in the totals, and follows a signal of the same time.
+
+### The service's process and streams
+- The service gets the wrapper's environment, except for variables whose names begin with STET_. It gets
+  the wrapper's input, unless that's a terminal.
+- If the wrapper's output and errors lead to one place, as on a terminal or after `2>&1`, the service gets
+  one pipe for both, so they count as one stream and keep their order. Otherwise they stay apart.
+- The wrapper reads on past a slow reader, and keeps up to about 16 MiB of each stream, when a signal
+  arrives or is held, a timeout is counting, or the other stream has a phrase.
+- If output is lost, the service runs on and the log says so.
+- The service's own process has ended once the system has freed its memory. From then on signals are
+  dropped and `stop-limit` no longer runs out, but its last lines are still heard.
+- When the service ends, the processes that it left behind are killed. If the wrapper is killed, so are
+  they and the service, unless its helper process is killed with it.
+- If those are still dying 2 s after the stop limit, the service's exit code can't be learned. The log
+  says so, and the wrapper exits with 137.
 - The wrapper waits at most 2 s past the stop limit for its output to be read, and 2 s more for the
   log. If no stop was requested, it waits for the output without a limit, and for the log as long as
   the stop limit and 2 s.
-- If output is lost, the service runs on and the log says so. If that's because standard output failed,
-  as on a full disk, an exit code of 0 becomes 101.
-- If the `--log` file can't be written in the end, the log goes to standard error, with exit code 125.
-  A file that's locked, or a stream such as /dev/stdout that isn't read, gets half of the log's time.
-- A `--states` file that's locked, has no reader yet or isn't being read holds up neither the service
-  nor a signal or a limit. Its lines keep their times, and wait in memory at about 16 bytes each, however
-  many there are.
+- A TERM ends the wait for the runtime's notice at the exit within a few seconds, unless the errors go to a
+  terminal that the wrapper can't open, and that has room for just a part of the notice.
+
+### The log and the states
+- A `--log` or `--states` that's the table's file is refused before the service starts. So is one that
+  can't be written, unless it's a pipe, which isn't tried then. A locked file is accepted without a wait.
+- Each descriptor that the wrapper inherits for writing to either file is switched to append, and stays
+  that way after the run. If the system won't allow the switch, the run is refused.
+- Emptying or removing either file isn't a failure. Later lines go to the file that has its name, which is
+  made again if it's gone. A line that's being written at that moment may be wiped with the rest, unless
+  the wipe is done under the file's lock (flock).
+- The two may share a file. A `--states` pipe stays open until the log has been written, so one reader can
+  take both.
+- The log is only written when the run closes. Until then it takes about 32 bytes of memory a signal,
+  and about 240 while it's written.
+- If the `--log` file can't be written in the end, the log goes to standard error. A file that's locked, or
+  a stream such as /dev/stdout that isn't read, gets half of the log's time.
+- A `--states` file that's locked, has no reader yet or isn't being read holds up nothing while the service
+  runs. Its lines keep their times, and wait in memory at about 16 bytes each, however many there are.
 - When the run closes, those lines get the first half of the log's time, and the log gets what they
   leave. Any that are still waiting then count as not written. Signals are observed until then.
-- `ended` comes once the service's output has been passed on or given up on, so it can be later than
-  the service's exit. A held stop that's sent at `stop-wait` isn't "after a timeout".
-- A `--states` line that's lost may leave its first part on a terminal, a socket or a failing disk. One
-  that's lost on standard output doesn't make the exit code 101.
-- Emptying or removing the `--log` file isn't a failure either. A line that's being written at that
-  moment may be wiped with the rest, unless the wipe is done under the file's lock (flock).
-- A `--states` pipe stays open until the log has been written, so one reader can take both.
+- "after a timeout" only marks a state that a timeout led to directly, and so not a held stop that's sent
+  at `stop-wait`.
+- A `--states` line that's lost may leave its first part on a terminal, a socket or a failing disk. The
+  log's notice of the loss comes just before its last line.
